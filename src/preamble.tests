@@ -1,0 +1,45 @@
+const valid = "year 2027\nparent M Maria\nparent D David\npriority a > b\n"
+
+fn mistake_in(text: Str) -> Text {
+  _ = Preamble.read(source.lines_of(text)) catch e { return "{e.line else 0}: {e.message}" }
+  "no mistake"
+}
+
+test "the lines can come in any order, among comments and blank lines" {
+  text = """
+    # Draft 2
+    Priority Holiday = birthday > school  break > regular
+
+    parent É  Élise   Martin
+    YEAR 2028
+    parent D David
+    """
+  preamble = Preamble.read(source.lines_of(text))
+  expect preamble.year == 2028
+  expect preamble.first == Person { initial: "É", name: "Élise Martin" }
+  expect ["É", "D", "d"].map(initial => preamble.parent_with(initial)) == [:first, :second, none]
+  expect ["holiday", "Birthday", "school break", "regular", "x"].map(kind => preamble.rank_of(kind))
+    == [0, 0, 1, 2, none]
+}
+
+test mistake_in {
+  valid                        => "no mistake"
+  valid + "year 2028"          => "5: the year is given twice"
+  valid + "priority b > a"     => "5: the priority is given twice"
+  valid + "parent G Gran"      => "5: a schedule has only two parents"
+  "year 27"                    => `1: expected a year, as in "year 2027"`
+  "year 0000"                  => `1: expected a year, as in "year 2027"`
+  "parent Maria Lopez"         => `1: expected one letter and a name, as in "parent M Maria"`
+  "parent 1 Maria"             => `1: expected one letter and a name, as in "parent M Maria"`
+  "parent M Mom\nparent m Max" => "2: both parents have the initial m, so choose another letter for one"
+  "parent A Sam\nparent B Sam" => "2: both parents are named Sam"
+  "priority a > b > A"         => `1: "A" has two places in the priority`
+  "priority a < b"             => `1: expected kinds of grid, as in "priority holiday > break > regular"`
+  "priority a >= b"            => `1: expected kinds of grid, as in "priority holiday > break > regular"`
+  "month May 2027"             => `1: expected year, parent, priority or a title such as "[holiday] Thanksgiving"`
+}
+
+test "the year, both parents and the priority are all needed" {
+  left_out = each(valid.lines())
+  expect mistake_in(valid.replace(left_out, "")).starts_with("0: the schedule needs")
+}
