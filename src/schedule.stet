@@ -1,0 +1,161 @@
+// Reads a whole schedule file. README.md describes the format.
+import printf
+import time { Date, YearMonth }
+import unicode
+import ./dating { Cell, Drawing, Rotation, Weeks }
+import ./grids { Grid, Rank }
+import ./preamble { Preamble, parse_year }
+import ./rows { Heading }
+import ./source { Line }
+import ./weekdays { Weekday }
+
+pub data Schedule { preamble: Preamble, entries: List<Entry> }
+
+// A grid, and how to show a reader which one it is.
+pub data Entry { title: Title, line: Int, first_column: Weekday, grid: Grid }
+
+pub data Title { kind: Text, name: Text, rank: Rank }
+
+pub fn Schedule.read(file: Str) -> Schedule {
+  // An accented initial has to match however it was typed.
+  text = unicode.nfc(file)
+  lines = source.lines_of(text)
+
+  var at = next_where(lines, 0, is_title), entries = List<Entry>()
+  preamble = Preamble.read(lines[..at])
+  while at < lines.size {
+    end = next_where(lines, at + 1, is_title)
+    entries.append(read_section(lines[at], lines[at + 1..end], preamble))
+    at = end
+  }
+
+  Schedule { preamble, entries }
+}
+
+// The position of the next line that passes the test, or else the end.
+fn next_where(lines: [Line], from: Size, is_wanted: fn(Line) -> Bool) -> Size {
+  from + (lines[from..].find_where(is_wanted) else lines.size - from)
+}
+
+fn is_title(line: Line) -> Bool { unicode.trim(line.text).starts_with("[") }
+
+fn begins_grid(line: Line) -> Bool { line.keyword()[..] is "month" | "repeat" }
+
+fn read_section(title_line: Line, body: [Line], preamble: Preamble) -> List<Entry> {
+  title = read_title(title_line, preamble)
+  var entries = List<Entry>(), at = next_where(body, 0, line => not line.is_blank())
+  while at < body.size {
+    if not begins_grid(body[at]) {
+      fail body[at].mistake("expected a grid to begin here, with a month or repeat line")
+    }
+
+    // Skipping a blank line would move the rows below it up by a week, so it ends the grid.
+    end = next_where(body, at + 1, line => line.is_blank() or begins_grid(line))
+    entries.push(read_entry(body[at], body[at + 1..end], title, preamble))
+    at = next_where(body, end, line => not line.is_blank())
+  }
+
+  if entries.is_empty() { fail title_line.mistake("this title has no grid under it") }
+  entries
+}
+
+fn read_title(line: Line, preamble: Preamble) -> Title {
+  text = printf.replace_control_chars(unicode.words(line.text).join(" "))
+  (kind, some(name)) = text.trim_prefix("[").cut(']') else fail not_a_title(line)
+  if name.is_blank() { fail not_a_title(line) }
+  rank = preamble.rank_of(kind) else fail line.mistake("\"{kind}\" isn't in the priority line")
+  Title { kind: kind.trim(), name: name.trim(), rank }
+}
+
+fn not_a_title(line: Line) -> source.Mistake {
+  line.mistake("expected a kind and a name, as in \"[holiday] Thanksgiving\"")
+}
+
+fn read_entry(opening: Line, body: [Line], title: Title, preamble: Preamble) -> Entry {
+  drawing = read_drawing(opening, body, preamble)
+  grid = if opening.keyword() == "month" {
+    dating.month_grid(drawing, read_month(opening), title.rank)
+  } else {
+    dating.rotating_grid(drawing, read_rotation(opening), title.rank)
+  }
+
+  Entry { title, line: opening.number, first_column: drawing.first_column, grid }
+}
+
+fn read_drawing(opening: Line, body: [Line], preamble: Preamble) -> Drawing {
+  if body.is_empty() {
+    fail opening.mistake("expected the weekdays on the very next line")
+  }
+
+  heading = Heading.read(body[0])
+  var cells = List<Cell>()
+  for row in body[1..] {
+    for text in heading.cells_of(row) { cells.push(read_cell(text, row, preamble)) }
+  }
+
+  Drawing { line: opening.number, first_column: heading.first_column, cells }
+}
+
+// A cell is a day number and then an initial, and either can be left out.
+fn read_cell(text: Str, row: Line, preamble: Preamble) -> Cell {
+  digits = text.bytes.find_where(byte => not byte.is_digit()) else text.size
+  initial = unicode.trim(text[digits..])
+  mark = preamble.parent_with(initial)
+  if digits > 2 or (mark is none and initial is not "" | "." | "-") {
+    initials = "{preamble.first.initial} or {preamble.second.initial}"
+    fail row.mistake("can't read \"{text}\": a cell has a day number, {initials}, both, or a dot")
+  }
+
+  Cell { line: row.number, number: text[..digits].to_int(), mark }
+}
+
+fn read_month(line: Line) -> YearMonth {
+  parse_month(line.rest()) else fail line.mistake("expected a month, as in \"month March 2027\"")
+}
+
+fn parse_month(text: Str) -> YearMonth? {
+  (name, year) = text.cut(' ')
+  if name.size < 3 { return none }
+  index =
+    try time.month_names.find_where(full => full.lower_ascii().starts_with(name.lower_ascii()))
+  YearMonth { year: try parse_year(try year), month: index + 1 }
+}
+
+// Reads "repeat 2 weeks starting DATE", which may go on with "from DATE" and then "through DATE".
+fn read_rotation(line: Line) -> Rotation {
+  text = line.rest().lower_ascii()
+  words = text.words().list()
+  [count, "week" | "weeks", "starting", start_text, ..] = words else fail not_a_rotation(line)
+  number = count.parse_digits(10) else fail not_a_rotation(line)
+  weeks = Weeks.of(number) else fail not_a_rotation(line)
+  start = read_date(start_text, line)
+
+  no_end = Date { year: 9999, month: 12, day: 31 }
+  (first_night, last_night) = match words[4..] {
+    [] => (start, no_end)
+    ["from", first] => (read_date(first, line), no_end)
+    ["through", last] => (start, read_date(last, line))
+    ["from", first, "through", last] => (read_date(first, line), read_date(last, line))
+    else => fail not_a_rotation(line)
+  }
+
+  if first_night < start {
+    fail line.mistake("{first_night} is before the first cell, {start}")
+  }
+
+  if last_night < first_night {
+    fail line.mistake("the last night, {last_night}, is before the first, {first_night}")
+  }
+
+  Rotation { weeks, start, first_night, last_night }
+}
+
+fn not_a_rotation(line: Line) -> source.Mistake {
+  line.mistake(
+    "expected \"repeat N weeks starting DATE\", and optionally \"from DATE\" and \"through DATE\""
+  )
+}
+
+fn read_date(text: Str, line: Line) -> Date {
+  Date.parse(text) else fail line.mistake("\"{text}\" isn't a real date, written as YYYY-MM-DD")
+}

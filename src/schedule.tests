@@ -1,0 +1,83 @@
+// The lines that follow these are numbered from 5.
+const top = "year 2027\nparent M Maria\nparent É Élise\npriority holiday > regular\n"
+const week = "Mo  Tu  We  Th  Fr  Sa  Su\n"
+const february = "[holiday] Ski trip\nmonth February 2027\n" + week  // It has exactly four rows.
+
+fn mistake_in(body: Str) -> Text {
+  _ = Schedule.read(top + body) catch e { return "{e.line else 0}: {e.message}" }
+  "no mistake"
+}
+
+fn mistake_in_repeat(words: Str) -> Text {
+  mistake_in("[regular] Weeks\nrepeat {words}\n{week}M\n")
+}
+
+// The nights from January 31 to February 15, as a grid marks them.
+fn marks_of(entry: Entry) -> Text {
+  eve = Date { year: 2027, month: 1, day: 31 }.day_number()
+  List
+    .filled_by(16, at => match entry.grid.mark_on(eve + at) {
+      some(:first) => "M"
+      some(:second) => "É"
+      none => "."
+    })
+    .join("")
+}
+
+test "a title can have several grids, with numbered, marked and empty cells" {
+  body = """
+    [Holiday] Ski   trip
+    month feb 2027
+    Mo  Tu  We  Th  Fr  Sa  Su
+    1   2M  M   -   5.      07E\u{301}
+    # A comment doesn't end a grid.
+    .
+    15É
+    .
+    repeat 1 week starting 2027-01-25 from 2027-02-02 through 2027-02-09
+    Mo | Tu   | We | Th | Fr | Sa | Su
+    M  | 26 É |    |    |    |    | M
+    """
+  file = top + body
+  schedule = Schedule.read(each(file, "\u{feff}" + file.replace("\n", "\r\n")))
+  expect schedule.entries.map(marks_of) == ["..MM...É.......É", "..É....MMÉ......"]
+  expect schedule.entries.map(entry => entry.line) == [6, 13]
+  expect schedule.entries[1].title == Title { kind: "Holiday", name: "Ski trip", rank: 0 }
+}
+
+test mistake_in {
+  "[summer] July"                           => `5: "summer" isn't in the priority line`
+  "[holiday July"                           => `5: expected a kind and a name, as in "[holiday] Thanksgiving"`
+  "[holiday]"                               => `5: expected a kind and a name, as in "[holiday] Thanksgiving"`
+  "[holiday] Easter\n\n[regular] Weeks"     => "5: this title has no grid under it"
+  "[holiday] Easter\nmonth March 2027"      => "6: expected the weekdays on the very next line"
+  "[holiday] Easter\nmonth Ma 2027\n{week}" => `6: expected a month, as in "month March 2027"`
+  "[holiday] Easter\nmonth March\n{week}"   => `6: expected a month, as in "month March 2027"`
+  february + "M\n\nM\nM\n"                  => "6: this grid needs 4 rows, one for each week, but has 1"
+  february + ".\n.\n.\n.\n\nM"              => "13: expected a grid to begin here, with a month or repeat line"
+  february + "X"                            => `8: can't read "X": a cell has a day number, M or É, both, or a dot`
+  february + "MÉ"                           => `8: can't read "MÉ": a cell has a day number, M or É, both, or a dot`
+  february + "001"                          => `8: can't read "001": a cell has a day number, M or É, both, or a dot`
+  february + "    1M\n.\n.\n."              => "8: day 1 is in the wrong place: that cell, under Tuesday, is 2027-02-02"
+}
+
+test mistake_in_repeat {
+  "1 week starting 2027-01-04 from 2027-01-04"    => "no mistake"
+  "1 week starting 2027-01-04 through 2027-01-04" => "no mistake"
+  "1 week starting 2027-01-05"                    => "6: 2027-01-05 is a Tuesday, but the first cell is under Monday"
+  "2 weeks starting 2027-01-04"                   => "6: this grid needs 2 rows, one for each week, but has 1"
+  "1 week starting 2027-02-29"                    => `6: "2027-02-29" isn't a real date, written as YYYY-MM-DD`
+  "1 week starting 2027-01-04 from 2027-01-03"    => "6: 2027-01-03 is before the first cell, 2027-01-04"
+  "1 week starting 2027-01-04 through 2027-01-03" => "6: the last night, 2027-01-03, is before the first, 2027-01-04"
+}
+
+test "a repeat line has a fixed form" {
+  words = each(
+    "",
+    "0 weeks starting 2027-01-04",
+    "18446744073709551615 weeks starting 2027-01-04",
+    "1 day starting 2027-01-04",
+    "1 week starting 2027-01-04 until 2027-06-01",
+  )
+  expect mistake_in_repeat(words).starts_with(`6: expected "repeat N weeks starting DATE"`)
+}
