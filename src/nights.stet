@@ -53,6 +53,17 @@ fn best_rank(layers: [Grid], day: DayNumber, parent: Parent) -> Rank? {
   best
 }
 
+// The positions of the grids that decide a night, or that conflict over it.
+pub fn top_grids(layers: [Grid], day: DayNumber) -> List<Size> {
+  var top = List<Size>()
+  best = Parent.all.filter_map(parent => best_rank(layers, day, parent)).min() else return top
+  for at, grid in layers {
+    if grid.rank == best and grid.mark_on(day) is not none { top.push(at) }
+  }
+
+  top
+}
+
 // A parent never loses a night to the other unless a grid of strictly higher priority takes it.
 pub proof fn no_night_is_lost_to_an_equal(
   layers: [Grid],

@@ -1,0 +1,83 @@
+// Writes out a year for people to read.
+import time { Date }
+import unicode
+import ./grids { Grid }
+import ./nights { top_grids }
+import ./schedule { Entry, Schedule }
+import ./tally { Night, Totals, Year, nights_of, totals_of }
+import ./weekdays { weekday_name }
+
+type Percent = Decimal(1)
+
+pub type Report {
+  schedule: read Schedule,
+  year: Year,
+  layers: List<Grid>,  // One for each of the schedule's entries.
+  nights: List<Night>,
+}
+
+pub fn Report.new(schedule: Schedule, year: Year) -> Report {
+  layers = schedule.entries.map(entry => entry.grid)
+  Report { schedule, year, nights: nights_of(layers, year), layers }
+}
+
+pub fn Report.unresolved_count(self) -> Size { totals_of(@nights).unresolved }
+
+pub fn Report.text(self) -> Text {
+  ["Parenting calendar for {@year}\n", @overnights(), @unresolved()].join("\n")
+}
+
+fn Report.overnights(self) -> Text {
+  preamble = @schedule.preamble
+  var rows: List<List<Text>> = [
+    ["Overnights", preamble.first.name, preamble.second.name, "Unresolved", "Nights"],
+  ]
+  for index, month in time.month_names {
+    rows.push(totals_row(month, totals_of(@nights.filter(night => night.date.month == index + 1))))
+  }
+
+  totals = totals_of(@nights)
+  rows.push(totals_row("Total", totals))
+  rows.push(["Share", @share(totals.first), @share(totals.second), @share(totals.unresolved)])
+  unicode.format_table(rows, [:left, :right, :right, :right, :right])
+}
+
+fn totals_row(label: Str, totals: Totals) -> List<Text> {
+  sum = totals.first + totals.second + totals.unresolved
+  [label, "{totals.first}", "{totals.second}", "{totals.unresolved}", "{sum}"]
+}
+
+fn Report.share(self, count: Size) -> Text {
+  percent = Percent.from_ratio(100 * count, @nights.size, :half_up) else panic("a year has nights")
+  "{percent}%"
+}
+
+fn Report.unresolved(self) -> Text {
+  var text = "Unresolved nights: {@unresolved_count()}\n"
+  for night in @nights {
+    match night.outcome {
+      :assigned(_) => {}
+      :unmarked => text.add("{dated(night.date)}  no grid marks this night\n")
+      :conflict =>
+        text.add("{dated(night.date)}  grids of equal priority conflict\n{@sides(night.date)}")
+    }
+  }
+
+  text
+}
+
+// A line for each grid that's in the conflict over this night.
+fn Report.sides(self, date: Date) -> Text {
+  var text = ""
+  for at in top_grids(@layers, date.day_number()) {
+    entry = @schedule.entries[at]
+    parent = entry.grid.mark_on(date.day_number()) else panic("a top grid marks its night")
+    text.add(
+      "  {entry.title.name} (line {entry.line}) says {@schedule.preamble.person(parent).name}\n"
+    )
+  }
+
+  text
+}
+
+fn dated(date: Date) -> Text { "{weekday_name(date.weekday()).first_bytes(3)} {date}" }
