@@ -41,6 +41,23 @@ test "a conflict is listed with both of its sides, and exits with 1" with scenar
   })
 }
 
+test "each handover is dated, and names the grid of the night that follows" with scenarios {
+  with_tool(() => {
+    expect run_command("family.txt").stdout.contains("""
+      Wed 2027-03-17  Maria to David  Two-two-five-five
+      Sat 2027-03-27  David to Maria  Easter
+      Wed 2027-03-31  Maria to David  Two-two-five-five
+      """)
+
+    disputed = run_command("", input: family + birthday).stdout
+    expect disputed.contains(", and 2 not yet settled\n")
+    expect disputed.contains("""
+      Sun 2027-03-28  Maria to (unresolved)  Easter, David's birthday
+      Mon 2027-03-29  (unresolved) to David  David's birthday
+      """)
+  })
+}
+
 test "another year can be counted, and nights before the pattern are unresolved" with scenarios {
   with_tool(() => {
     expect run_command("family.txt --year 2028").stdout.contains(

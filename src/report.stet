@@ -1,10 +1,10 @@
 // Writes out a year for people to read.
 import time { Date }
 import unicode
-import ./grids { Grid }
+import ./grids { Grid, Parent }
 import ./nights { top_grids }
 import ./schedule { Entry, Schedule }
-import ./tally { Night, Totals, Year, nights_of, totals_of }
+import ./tally { Night, Totals, Year, handovers_of, nights_of, opening_parent, totals_of }
 import ./weekdays { weekday_name }
 
 type Percent = Decimal(1)
@@ -24,7 +24,7 @@ pub fn Report.new(schedule: Schedule, year: Year) -> Report {
 pub fn Report.unresolved_count(self) -> Size { totals_of(@nights).unresolved }
 
 pub fn Report.text(self) -> Text {
-  ["Parenting calendar for {@year}\n", @overnights(), @unresolved()].join("\n")
+  ["Parenting calendar for {@year}\n", @overnights(), @unresolved(), @handovers()].join("\n")
 }
 
 fn Report.overnights(self) -> Text {
@@ -72,12 +72,36 @@ fn Report.sides(self, date: Date) -> Text {
   for at in top_grids(@layers, date.day_number()) {
     entry = @schedule.entries[at]
     parent = entry.grid.mark_on(date.day_number()) else panic("a top grid marks its night")
-    text.add(
-      "  {entry.title.name} (line {entry.line}) says {@schedule.preamble.person(parent).name}\n"
-    )
+    text.add("  {entry.title.name} (line {entry.line}) says {@name_of(parent)}\n")
   }
 
   text
+}
+
+fn Report.handovers(self) -> Text {
+  handovers = handovers_of(opening_parent(@layers, @year), @nights)
+  settled = handovers.count(handover => handover.is_settled())
+  var heading = "Handovers: {settled}"
+  if settled < handovers.size {
+    heading.add(", and {handovers.size - settled} not yet settled")
+  }
+
+  var rows = List<List<Text>>()
+  for handover in handovers {
+    names =
+      top_grids(@layers, handover.date.day_number()).map(at => @schedule.entries[at].title.name)
+    rows.push([
+      dated(handover.date),
+      "{@name_of(handover.from)} to {@name_of(handover.to)}",
+      if names.is_empty() { "no grid" } else { Set.of(names).keys().join(", ") },
+    ])
+  }
+
+  "{heading}\n{unicode.format_table(rows, [])}"
+}
+
+fn Report.name_of(self, side: Parent?) -> Text {
+  if side is some(parent) { @schedule.preamble.person(parent).name } else { "(unresolved)" }
 }
 
 fn dated(date: Date) -> Text { "{weekday_name(date.weekday()).first_bytes(3)} {date}" }
