@@ -6,6 +6,7 @@ import ./nights { top_grids }
 import ./schedule { Entry, Schedule }
 import ./tally { Night, Totals, Year, handovers_of, nights_of, opening_parent, totals_of }
 import ./weekdays { weekday_name }
+import ./calendar
 
 type Percent = Decimal(1)
 
@@ -24,7 +25,14 @@ pub fn Report.new(schedule: Schedule, year: Year) -> Report {
 pub fn Report.unresolved_count(self) -> Size { totals_of(@nights).unresolved }
 
 pub fn Report.text(self) -> Text {
-  ["Parenting calendar for {@year}\n", @overnights(), @unresolved(), @handovers()].join("\n")
+  // Weeks begin on the same day as in the schedule's first grid, or else on Sunday.
+  first_column = @schedule.entries.first()?.first_column else 7
+  [
+    "Parenting calendar for {@year}\n{calendar.draw(@nights, @schedule.preamble, first_column)}",
+    @overnights(),
+    @unresolved(),
+    @handovers(),
+  ].join("\n")
 }
 
 fn Report.overnights(self) -> Text {

@@ -1,0 +1,56 @@
+import ./grids { Grid }
+import ./preamble { Person }
+import ./schedule { Schedule }
+import ./tally { Year, nights_of }
+
+fn parents(initial: Str) -> Preamble {
+  Preamble {
+    year: 2027,
+    first: Person { initial, name: "Maria" },
+    second: Person { initial: "D", name: "David" },
+    ranks: Map(),
+  }
+}
+
+// Maria, David and nobody take turns, from the first night of the year.
+fn turns(year: Year) -> List<Night> {
+  start = time.Date { year, month: 1, day: 1 }.day_number()
+  last_night = time.Date { year, month: 12, day: 31 }.day_number()
+  nights_of(
+    [Grid { rank: 0, start, marks: [:first, :second, none], first_night: start, last_night }],
+    year,
+  )
+}
+
+test "months are drawn in pairs, with each night under its weekday" {
+  expect draw(turns(2027), parents("M"), 7).starts_with("""
+    M = Maria, D = David, ? = unresolved
+
+    January 2027                          February 2027
+    Sun  Mon  Tue  Wed  Thu  Fri  Sat     Sun  Mon  Tue  Wed  Thu  Fri  Sat
+                              1M   2D           1D   2?   3M   4D   5?   6M
+     3?   4M   5D   6?   7M   8D   9?      7D   8?   9M  10D  11?  12M  13D
+    10M  11D  12?  13M  14D  15?  16M     14?  15M  16D  17?  18M  19D  20?
+    17D  18?  19M  20D  21?  22M  23D     21M  22D  23?  24M  25D  26?  27M
+    24?  25M  26D  27?  28M  29D  30?     28D
+    31M
+
+    March 2027                            April 2027
+    """)
+}
+
+test "a drawn month reads back as the same nights" (
+  year: Year,
+  month: time.Month,
+  first_column: Weekday,
+  is_wide: Bool,
+) {
+  initial = if is_wide { "王" } else { "M" }
+  drawn = turns(year).filter(night => night.date.month == month)
+  grid = month_lines(drawn, parents(initial), first_column).join("\n").replace("?", ".")
+  schedule = Schedule.read(
+    "year 2027\nparent {initial} Maria\nparent D David\npriority a\n[a] A\nmonth {grid}"
+  )
+  read_back = nights_of([schedule.entries[0].grid], year).filter(night => night.date.month == month)
+  expect read_back == drawn
+}
