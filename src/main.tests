@@ -58,6 +58,21 @@ test "each handover is dated, and names the grid of the night that follows" with
   })
 }
 
+test "the grids are listed by priority, and one that has no effect stands out" with scenarios {
+  with_tool(() => {
+    expect run_command("", input: family + birthday.replace("2027", "2021")).stdout.ends_with("""
+      Grids by priority            Line  Marked  Overridden
+      [holiday] Easter               29       2           0
+      [holiday] Thanksgiving         38       3           0
+      [holiday] David's birthday     46       0           0  marks no night of 2027
+      [break] Spring break           14      10           2
+      [break] Summer                 23      67           0
+      [regular] Two-two-five-five     8     365          80
+
+      """)
+  })
+}
+
 test "another year can be counted, and nights before the pattern are unresolved" with scenarios {
   with_tool(() => {
     expect run_command("family.txt --year 2028").stdout.contains(

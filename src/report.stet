@@ -32,6 +32,7 @@ pub fn Report.text(self) -> Text {
     @overnights(),
     @unresolved(),
     @handovers(),
+    @grid_summary(),
   ].join("\n")
 }
 
@@ -106,6 +107,30 @@ fn Report.handovers(self) -> Text {
   }
 
   "{heading}\n{unicode.format_table(rows, [])}"
+}
+
+// Shows up a grid that has no effect, as when its year or the order of priority was mistyped.
+fn Report.grid_summary(self) -> Text {
+  var on_top = List.filled(@layers.size, 0)
+  for night in @nights {
+    for at in top_grids(@layers, night.date.day_number()) { on_top[at] += 1 }
+  }
+
+  var rows: List<List<Text>> = [["Grids by priority", "Line", "Marked", "Overridden"]]
+  for at in List.filled_by(@layers.size, at => at).sorted_by(at => @layers[at].rank) {
+    entry = @schedule.entries[at]
+    marked = @nights.count(night => entry.grid.mark_on(night.date.day_number()) is not none)
+    var row: List<Text> = [
+      "[{entry.title.kind}] {entry.title.name}",
+      "{entry.line}",
+      "{marked}",
+      "{marked - on_top[at]}",
+    ]
+    if marked == 0 { row.push("marks no night of {@year}") }
+    rows.push(row)
+  }
+
+  unicode.format_table(rows, [:left, :right, :right, :right])
 }
 
 fn Report.name_of(self, side: Parent?) -> Text {
