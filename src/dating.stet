@@ -119,10 +119,10 @@ fn check_rows(drawing: Drawing, weeks: Int) {
 
   rows = drawing.cells.size / 7
   if rows != weeks or drawing.cells.size % 7 != 0 {
-    fail Mistake {
-      line: drawing.line,
-      message: "this grid needs {weeks.with_noun("row", "rows")}, one for each week, but has {rows}",
-    }
+    var message =
+      "this grid needs {weeks.with_noun("row", "rows")}, one for each week, but has {rows}"
+    if rows < weeks { message.add(" (put a dot in a week that has no marks)") }
+    fail Mistake { line: drawing.line, message }
   }
 }
 

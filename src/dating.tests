@@ -44,7 +44,7 @@ test "a date under the wrong weekday, or in the wrong week, is a mistake" {
 test "a month needs all of its rows, and no marks outside it" {
   expect month_grid(drawing_with(7, 4, 1, none), november, 0) fails Mistake {
     line: 1,
-    message: "this grid needs 5 rows, one for each week, but has 4",
+    message: "this grid needs 5 rows, one for each week, but has 4 (put a dot in a week that has no marks)",
   }
 
   expect month_grid(drawing_with(7, 6, 1, none), november, 0) fails Mistake { line: 1, .. }

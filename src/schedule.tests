@@ -53,7 +53,7 @@ test mistake_in {
   "[holiday] Easter\nmonth March 2027"      => "6: expected the weekdays on the very next line"
   "[holiday] Easter\nmonth Ma 2027\n{week}" => `6: expected a month, as in "month March 2027"`
   "[holiday] Easter\nmonth March\n{week}"   => `6: expected a month, as in "month March 2027"`
-  february + "M\n\nM\nM\n"                  => "6: this grid needs 4 rows, one for each week, but has 1"
+  february + "M\n\nM\nM\n"                  => "6: this grid needs 4 rows, one for each week, but has 1 (put a dot in a week that has no marks)"
   february + ".\n.\n.\n.\n\nM"              => "13: expected a grid to begin here, with a month or repeat line"
   february + "X"                            => `8: can't read "X": a cell has a day number, M or É, both, or a dot`
   february + "MÉ"                           => `8: can't read "MÉ": a cell has a day number, M or É, both, or a dot`
@@ -65,7 +65,7 @@ test mistake_in_repeat {
   "1 week starting 2027-01-04 from 2027-01-04"    => "no mistake"
   "1 week starting 2027-01-04 through 2027-01-04" => "no mistake"
   "1 week starting 2027-01-05"                    => "6: 2027-01-05 is a Tuesday, but the first cell is under Monday"
-  "2 weeks starting 2027-01-04"                   => "6: this grid needs 2 rows, one for each week, but has 1"
+  "2 weeks starting 2027-01-04"                   => "6: this grid needs 2 rows, one for each week, but has 1 (put a dot in a week that has no marks)"
   "1 week starting 2027-02-29"                    => `6: "2027-02-29" isn't a real date, written as YYYY-MM-DD`
   "1 week starting 2027-01-04 from 2027-01-03"    => "6: 2027-01-03 is before the first cell, 2027-01-04"
   "1 week starting 2027-01-04 through 2027-01-03" => "6: the last night, 2027-01-03, is before the first, 2027-01-04"
