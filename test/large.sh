@@ -1,0 +1,30 @@
+#!/bin/sh
+# Runs $PROGRAM on schedules far larger than any real one. It runs in an empty folder.
+set -e
+
+top='year 2027
+parent M Maria
+parent D David
+priority holiday > regular'
+
+# 2,000 grids of equal priority mark every night. Only the last is David's, and it still counts.
+awk -v top="$top" 'BEGIN {
+  print top
+  for (i = 1; i <= 2000; i++) {
+    print "[regular] Grid " i "\nrepeat 1 week starting 2026-12-28\nM T W T F S S"
+    print (i < 2000 ? "M M M M M M M" : "D M M M M M M")
+  }
+}' > many.txt
+code=0
+"$PROGRAM" many.txt > out 2> err || code=$?
+test "$code" = 1
+grep -Eq '^Total +313 +0 +52 +365$' out
+test "$(grep -c 'says David' out)" = 52
+
+# One rotation alternates weeks from the year 1 until after the year 9999.
+awk -v top="$top" 'BEGIN {
+  print top "\n[regular] Long\nrepeat 522000 weeks starting 0001-01-01\nM T W T F S S"
+  for (i = 0; i < 261000; i++) print "M M M M M M M\nD D D D D D D"
+}' > long.txt
+"$PROGRAM" long.txt --year 9999 > out
+grep -q '^Handovers: 52$' out
