@@ -12,3 +12,14 @@
 3. When grids of equal priority disagree and nothing outranks them, neither parent gets the night: not by order, not by majority, and not from a lower grid.
 4. A mark counts for the date at which it's drawn. A date under the wrong weekday is an error, and nothing is counted.
 5. A handover is listed on each day when the children change homes, and on no other day.
+
+## Other rules
+- A pattern marks nothing before its first cell, and a `from` date earlier than that is an error.
+- A month's grid may show the day numbers of the months beside it, which are checked, but an initial there is an error. A break that crosses months needs a grid for each.
+- A cell that's between two weekdays, under two, or beside another under the same one is an error, and is never given to the nearest.
+- Grids for other years are checked like the rest. One that marks no night of the counted year is flagged in the last table, and isn't an error.
+- January 1 is a handover if its night differs from December 31 before it, unless no grid marks that earlier night.
+- An initial is one letter, and cells must match its case. The parents' initials and names must differ by more than case. Keywords, kinds, months and weekdays are in any case.
+- A grid's night counts as overridden when a higher grid marks it, even for the same parent.
+- Shares are of the whole year, unresolved nights included. Each is rounded to a tenth by itself, so they may not add up to exactly 100%.
+- The printed weeks begin on the same weekday as the schedule's first grid.
