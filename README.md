@@ -10,7 +10,7 @@ With no file, it reads standard input. It exits with:
 - 0 if every night has a parent.
 - 1 if some nights are unresolved. The whole report is still printed.
 - 2 if the schedule can't be read or has a mistake. It reports the first one, and counts nothing.
-- 3 if the report couldn't be written.
+- 3 if the report couldn't be written, or 141 if it was piped to a program that stopped reading.
 
 ## Writing a schedule
 

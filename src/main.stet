@@ -23,7 +23,35 @@ fn complain(exit_code: u8, message: Str) -> u8 {
   io.report(exit_code, "nights: {system.unquoted_line(message)}")
 }
 
+fn print(text: Str) {
+  claim if succeeds { io.printed() == text.bytes and io.with_stdout never failed }
+
+  io.with_stdout(add => add(text))
+}
+
 fn main() -> u8 {
+  // Nothing is counted from a schedule that has a mistake.
+  claim if Schedule.read failed _ { result == 2 and print never called }
+
+  // What's printed is the report on the schedule that was read, for the year that was asked for.
+  claim before Report.new(counted, year) {
+    last Schedule.read returned schedule
+      and identical(counted, schedule)
+      and any cli.read<Options>(_, _, _, _, _) returned options {
+        year == (options.year else schedule.preamble.year)
+      }
+  }
+
+  claim before print(text) { last Report.text returned written and text == written }
+  claim never uses Stdout except [print, cli.read, cli.report]
+
+  // Once a schedule is accepted, the exit code is 3 unless its report was written.
+  claim after Schedule.read(_) returned _ { print called }
+  claim if print failed _ { result == 3 }
+  claim after print(_) returned _ {
+    last Report.unresolved_count returned count and result == min(count, 1)
+  }
+
   options = cli.read<Options>("nights") catch e { return cli.report(e) }
   name = options.file?.text() else "standard input"
   bytes = io.reader_or_stdin(options.file?.path()).read_all() catch e {
@@ -37,7 +65,7 @@ fn main() -> u8 {
   }
 
   report = Report.new(schedule, options.year else schedule.preamble.year)
-  io.with_stdout(add => add(report.text())) catch e {
+  print(report.text()) catch e {
     return complain(exit_lost_output, "the output is incomplete: {e}")
   }
 
