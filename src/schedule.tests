@@ -45,6 +45,19 @@ test "a title can have several grids, with numbered, marked and empty cells" {
   expect schedule.entries[1].title == Title { kind: "Holiday", name: "Ski trip", rank: 0 }
 }
 
+fn marks_of_repeat(limits: Str) -> Text {
+  grid = "repeat 1 week starting 2027-02-01 {limits}\n{week}M   M   M   M   M   É   É\n"
+  marks_of(Schedule.read("{top}[regular] Weeks\n{grid}").entries[0])
+}
+
+test marks_of_repeat {
+  ""                                   => ".MMMMMÉÉMMMMMÉÉM"
+  "from 2027-02-03"                    => "...MMMÉÉMMMMMÉÉM"
+  "through 2027-02-09"                 => ".MMMMMÉÉMM......"
+  "from 2027-02-03 through 2027-02-09" => "...MMMÉÉMM......"
+  "FROM 2027-02-06 Through 2027-02-06" => "......É........."
+}
+
 test mistake_in {
   "[summer] July"                           => `5: "summer" isn't in the priority line`
   "[holiday July"                           => `5: expected a kind and a name, as in "[holiday] Thanksgiving"`

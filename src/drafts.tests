@@ -1,0 +1,169 @@
+// Generates schedules and draws them as text, for the model in report.tests. It has a calendar of
+// its own, and calls none of the program's code.
+
+pub table Mark | initial: Str | person: Str {
+  maria        | "M"          | "Maria"
+  david        | "D"          | "David"
+  blank        | "."          | "(unresolved)"
+}
+
+pub type Kind = birthday | holiday | school | regular
+pub type Style = spaces | bars | tabs
+
+pub type Shape =
+  | month(MonthIndex)
+  | rotation(weeks: Weeks, start_week: WeekIndex, delay: Delay?, length: Length?)
+
+// Grids reach into the years on either side, so those have to have four digits too.
+pub type ModelYear = Int where 2 <= it <= 9998
+pub type MonthIndex = Int where 0 <= it <= 13  // From the December before to the January after.
+pub type WeekIndex = Int where 0 <= it <= 60   // Counted from the November before.
+pub type Weeks = Int where 1 <= it <= 4
+pub type Delay = Int where 0 <= it <= 20
+pub type Length = Int where 1 <= it <= 200
+pub type Column = Int where 0 <= it <= 6       // The weekday that the rows begin with. Monday is 0.
+pub type Motif = List<Mark> where it.size > 0  // It's repeated to fill the cells.
+pub type Drafts = List<Draft> where it.size <= 8
+pub type Level = Int where 0 <= it <= 3  // Level 0 is the highest.
+
+pub data Draft {
+  kind: Kind,
+  shape: Shape,
+  column: Column,
+  style: Style,
+  is_numbered: Bool,
+  motif: Motif,
+}
+
+// Each kind has a level, so the kinds can be in any order, and any of them can be equal.
+pub data Priority { levels: [Level; 4] }
+
+pub data ModelDay { year: Int, month: Int, day: Int }
+
+// The days around a year. The first is a Monday, and the others go by their positions.
+pub data Almanac { year: Int, days: List<ModelDay> }
+
+// A draft's cells begin on the day `start`, and it's in force from `first` through `last`.
+pub data Placement { start: Int, cell_count: Int, first: Int, last: Int }
+
+pub const short_names = ["Mon", "Tue", "Wed", "Thu", "Fri", "Sat", "Sun"]
+
+pub const month_names = [
+  "January", "February", "March", "April", "May", "June", "July", "August", "September", "October",
+  "November", "December",
+]
+
+pub fn Priority.level_of(self, kind: Kind) -> Level { @levels[Int(kind)] }
+
+// The schedule's first four lines. Its own year is seldom the one that's counted.
+pub fn Priority.top(self) -> Text {
+  var places = List<Text>()
+  for level in 0..4 {
+    equals = Kind.all.filter(kind => @level_of(kind) == level)
+    if not equals.is_empty() { places.push(equals.map(kind => kind.name).join(" = ")) }
+  }
+
+  "year 2028\nparent M Maria\nparent D David\npriority {places.join(" > ")}\n"
+}
+
+// From the first Monday of the November before the year, through the February after it.
+pub fn Almanac.new(year: ModelYear) -> Almanac {
+  // January 1 of the year 1 was a Monday, and November 1 is 61 days before a year begins.
+  past = year - 1
+  var weekday = (past * 365 + past / 4 - past / 100 + past / 400 - 61) % 7
+  var days = List<ModelDay>()
+  for index in 10..26 {
+    (day_year, month) = (past + index / 12, index % 12 + 1)
+    for day in 1..=month_length(day_year, month) {
+      if weekday == 0 or not days.is_empty() { days.push(ModelDay { year: day_year, month, day }) }
+      weekday = (weekday + 1) % 7
+    }
+  }
+
+  Almanac { year, days }
+}
+
+fn month_length(year: Int, month: Int) -> Int {
+  match month {
+    2 if year % 400 == 0 => 29
+    2 if year % 100 == 0 => 28
+    2 if year % 4 == 0 => 29
+    2 => 28
+    4 | 6 | 9 | 11 => 30
+    else => 31
+  }
+}
+
+pub fn Almanac.iso(self, at: Int) -> Text {
+  day = @days[at]
+  "{day.year.zero_pad(4)}-{day.month.zero_pad(2)}-{day.day.zero_pad(2)}"
+}
+
+pub fn Almanac.days_of(self, month: MonthIndex) -> List<Int> {
+  var inside = List<Int>()
+  for at, day in @days {
+    if (day.year - @year) * 12 + day.month == month { inside.push(at) }
+  }
+
+  inside
+}
+
+pub fn Almanac.month_title(self, at: Int) -> Text {
+  "{month_names[@days[at].month - 1]} {@days[at].year.zero_pad(4)}"
+}
+
+pub fn Draft.placement(self, almanac: Almanac) -> Placement {
+  match @shape {
+    :month(index) => {
+      inside = almanac.days_of(index)
+      first = inside[0]
+      last = inside[inside.size - 1]
+      var start = first, cell_count = 0
+      while start % 7 != @column { start -= 1 }
+      while start + cell_count <= last { cell_count += 7 }
+      Placement { start, cell_count, first, last }
+    }
+    :rotation(weeks, start_week, delay, length) => {
+      start = start_week * 7 + @column
+      first = start + (delay else 0)
+      end = min(first + (length else almanac.days.size), almanac.days.size)
+      Placement { start, cell_count: weeks * 7, first, last: end - 1 }
+    }
+  }
+}
+
+// The cell at the position `misnumbered` gets the number of the day after it.
+pub fn Draft.text(self, almanac: Almanac, misnumbered: Int? = none) -> Text {
+  place = @placement(almanac)
+  var text = "[{@kind.name}] Draft\n"
+  text.add(match @shape {
+    :month(_) => "month {almanac.month_title(place.first)}\n"
+    :rotation(weeks, _, delay, length) => {
+      from = if delay is none { "" } else { " from {almanac.iso(place.first)}" }
+      through = if length is none { "" } else { " through {almanac.iso(place.last)}" }
+      "repeat {weeks} weeks starting {almanac.iso(place.start)}{from}{through}\n"
+    }
+  })
+
+  var cells: List<Text> = List.filled_by(7, at => copy short_names[(@column + at) % 7])
+  for at in 0..place.cell_count {
+    day = place.start + at
+    var cell = if @is_numbered { "{almanac.days[day].day}" } else { "" }
+    if misnumbered == at { cell = "{almanac.days[day + 1].day}" }
+    if @shape is :rotation(..) or place.first <= day <= place.last {
+      cell.add(@motif[at % @motif.size].initial)
+    }
+
+    cells.push(cell)
+  }
+
+  for row in cells.chunks(7) {
+    text.add(match @style {
+      :spaces => row.map(cell => cell.pad_start(4)).join("") + "\n"
+      :bars => "| {row.join(" | ")} |\n"
+      :tabs => row.join("\t") + "\n"
+    })
+  }
+
+  text
+}
