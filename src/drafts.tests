@@ -8,6 +8,7 @@ pub table Mark | initial: Str | person: Str {
 }
 
 pub type Kind = birthday | holiday | school | regular
+pub type Name = winter | spring | summer  // There are few, so that titles often repeat.
 pub type Style = spaces | bars | tabs
 
 pub type Shape =
@@ -28,6 +29,7 @@ pub type Level = Int where 0 <= it <= 3  // Level 0 is the highest.
 
 pub data Draft {
   kind: Kind,
+  name: Name,
   shape: Shape,
   column: Column,
   style: Style,
@@ -132,18 +134,32 @@ pub fn Draft.placement(self, almanac: Almanac) -> Placement {
   }
 }
 
+pub fn Draft.title(self) -> Text { "[{@kind.name}] {@name.name}" }
+
+// Writes out a schedule, and gives the number of the line on which each of its grids begins. A grid
+// shares the title above it if it can.
+pub fn write_schedule(almanac: Almanac, priority: Priority, drafts: [Draft]) -> (Text, List<Int>) {
+  var text = priority.top(), line_numbers = List<Int>()
+  for at, draft in drafts {
+    if at == 0 or draft.title() != drafts[at - 1].title() { text.add("\n{draft.title()}\n") }
+    line_numbers.push(text.count("\n") + 1)
+    text.add(draft.text(almanac))
+  }
+
+  (text, line_numbers)
+}
+
 // The cell at the position `misnumbered` gets the number of the day after it.
 pub fn Draft.text(self, almanac: Almanac, misnumbered: Int? = none) -> Text {
   place = @placement(almanac)
-  var text = "[{@kind.name}] Draft\n"
-  text.add(match @shape {
+  var text = match @shape {
     :month(_) => "month {almanac.month_title(place.first)}\n"
     :rotation(weeks, _, delay, length) => {
       from = if delay is none { "" } else { " from {almanac.iso(place.first)}" }
       through = if length is none { "" } else { " through {almanac.iso(place.last)}" }
       "repeat {weeks} weeks starting {almanac.iso(place.start)}{from}{through}\n"
     }
-  })
+  }
 
   var cells: List<Text> = List.filled_by(7, at => copy short_names[(@column + at) % 7])
   for at in 0..place.cell_count {

@@ -1,71 +1,226 @@
 // Compares the reports on generated schedules with a plain model, which paints each grid's marks
 // onto a calendar of its own.
-import ./drafts { Almanac, Draft, Drafts, Mark, ModelYear, Priority, month_names, short_names }
+import ./drafts {
+  Almanac, Column, Draft, Drafts, Level, Mark, ModelYear, Priority, month_names, short_names,
+  write_schedule,
+}
 import ./source { Mistake }
 
-// Who has each of the days. It's none if no grid marks the day, and blank if the top ones disagree.
-fn paint(almanac: Almanac, priority: Priority, drafts: [Draft]) -> List<Mark?> {
-  var painted = List<Mark?>()
-  painted.grow_by(almanac.days.size, none)
-  for level in reverse 0..4 {
-    var coat = Map<Int, Mark>()
-    for draft in drafts.filter(draft => priority.level_of(draft.kind) == level) {
-      place = draft.placement(almanac)
-      for day in place.first..=place.last {
-        mark = draft.motif[(day - place.start) % place.cell_count % draft.motif.size]
-        if mark == :blank { continue }
-        agrees = not coat.has(day) or coat.get(day) == mark
-        coat[day] = if agrees { mark } else { :blank }
+// A grid's mark on one day. `grid` is its position in the file.
+data Stroke { grid: Int, level: Level, mark: Mark }
+
+data Model {
+  almanac: Almanac,
+  priority: Priority,
+  drafts: List<Draft>,
+  line_numbers: List<Int>,
+  strokes: List<List<Stroke>>,  // All the marks on each of the almanac's days.
+}
+
+fn paint(almanac: Almanac, priority: Priority, drafts: [Draft]) -> List<List<Stroke>> {
+  var strokes = List.filled(almanac.days.size, List<Stroke>())
+  for grid, draft in drafts {
+    place = draft.placement(almanac)
+    for day in place.first..=place.last {
+      mark = draft.motif[(day - place.start) % place.cell_count % draft.motif.size]
+      if mark != :blank {
+        strokes[day].push(Stroke { grid, level: priority.level_of(draft.kind), mark })
       }
     }
-
-    for day, mark in coat { painted[day] = mark }
   }
 
-  painted
+  strokes
+}
+
+// The marks that no higher grid has painted over.
+fn Model.showing(self, day: Int) -> List<Stroke> {
+  @strokes[day].filter(stroke => not @strokes[day].any(other => other.level < stroke.level))
+}
+
+// Who has the night. It's blank if no grid marks it, or if the marks that show disagree.
+fn Model.holder(self, day: Int) -> Mark {
+  showing = @showing(day)
+  top = showing.first() else return :blank
+  if showing.all(stroke => stroke.mark == top.mark) { top.mark } else { :blank }
+}
+
+fn Model.year_days(self) -> List<Int> {
+  List
+    .filled_by(@almanac.days.size, day => day)
+    .filter(day => @almanac.days[day].year == @almanac.year)
+}
+
+fn Model.dated(self, day: Int) -> Text { "{short_names[day % 7]} {@almanac.iso(day)}" }
+
+fn Model.month_lines(self, month: time.Month) -> List<Text> {
+  first_column: Column = @drafts.first()?.column else 6
+  days = @almanac.days_of(month)
+  var lines: List<Text> = [
+    @almanac.month_title(days[0]),
+    List.filled_by(7, at => short_names[(first_column + at) % 7]).join("  "),
+  ]
+  for day in days {
+    if day == days[0] or day % 7 == first_column { lines.push("") }
+
+    // Each night goes directly under the name of its weekday.
+    left = lines[1].find_bytes(short_names[day % 7]) else panic("the heading has every weekday")
+    number = "{@almanac.days[day].day}".pad_start(2)
+    initial = @holder(day).initial.replace(".", "?")
+    lines[lines.size - 1] = lines[lines.size - 1].pad_end(left) + number + initial
+  }
+
+  lines
+}
+
+fn Model.calendar(self) -> Text {
+  var text = "Parenting calendar for {@almanac.year}\nM = Maria, D = David, ? = unresolved\n\n"
+  for month in 1..12 by 2 {
+    (left, right) = (@month_lines(month), @month_lines(month + 1))
+    for row in 0..max(left.size, right.size) {
+      line = (left.get(row) else "").pad_end(38) + (right.get(row) else "")
+      text.add("{line.trim_end()}\n")
+    }
+
+    text.add("\n")
+  }
+
+  text
+}
+
+fn Model.counts(self, days: [Int]) -> List<Int> {
+  holders = days.map(day => @holder(day))
+  Mark.all.map(mark => holders.count(holder => holder == mark))
+}
+
+fn Model.overnights(self) -> List<Text> {
+  var lines: List<Text> = ["Overnights Maria David Unresolved Nights"]
+  year = @year_days()
+  for month in 1..=13 {
+    label = if month == 13 { "Total" } else { month_names[month - 1] }
+    days = if month == 13 { copy year } else { @almanac.days_of(month) }
+    counts = @counts(days)
+    lines.push("{label} {counts[0]} {counts[1]} {counts[2]} {days.size}")
+  }
+
+  tenths = @counts(year).map(count => (count * 2000 + year.size) / (year.size * 2))
+  lines + ["Share {tenths.map(share => "{share / 10}.{share % 10}%").join(" ")}"]
+}
+
+fn Model.unresolved(self) -> List<Text> {
+  days = @year_days().filter(day => @holder(day) == :blank)
+  var lines: List<Text> = ["Unresolved nights: {days.size}"]
+  for day in days {
+    sides = @showing(day)
+    reason = if sides.is_empty() {
+      "no grid marks this night"
+    } else {
+      "grids of equal priority conflict"
+    }
+
+    lines.push("{@dated(day)} {reason}")
+    for side in sides {
+      name = @drafts[side.grid].name.name
+      lines.push("{name} (line {@line_numbers[side.grid]}) says {side.mark.person}")
+    }
+  }
+
+  lines
+}
+
+fn Model.handovers(self) -> List<Text> {
+  var lines = List<Text>(), unsettled = 0
+  for at, day in @year_days() {
+    (last_night, tonight) = (@holder(day - 1), @holder(day))
+    if last_night == tonight or (at == 0 and @strokes[day - 1].is_empty()) { continue }
+    if last_night == :blank or tonight == :blank { unsettled += 1 }
+
+    var names = List<Str>()
+    for stroke in @showing(day) { names.push_unique(@drafts[stroke.grid].name.name) }
+    if names.is_empty() { names.push("no grid") }
+    lines.push("{@dated(day)} {last_night.person} to {tonight.person} {names.join(", ")}")
+  }
+
+  open = if unsettled > 0 { ", and {unsettled} not yet settled" } else { "" }
+  lines.insert(0, "Handovers: {lines.size - unsettled}{open}")
+  lines
+}
+
+fn Model.grid_summary(self) -> List<Text> {
+  var marked = List.filled(@drafts.size, 0), overridden = List.filled(@drafts.size, 0)
+  for day in @year_days() {
+    for stroke in @strokes[day] {
+      marked[stroke.grid] += 1
+      if @strokes[day].any(other => other.level < stroke.level) { overridden[stroke.grid] += 1 }
+    }
+  }
+
+  var lines: List<Text> = ["Grids by priority Line Marked Overridden"]
+  for level in 0..4 {
+    for at, draft in @drafts {
+      if @priority.level_of(draft.kind) != level { continue }
+      flag = if marked[at] == 0 { " marks no night of {@almanac.year}" } else { "" }
+      lines.push("{draft.title()} {@line_numbers[at]} {marked[at]} {overridden[at]}{flag}")
+    }
+  }
+
+  lines
+}
+
+// The calendar has to match to the column, and each table after it word for word.
+fn check_report(year: ModelYear, priority: Priority, drafts: [Draft]) {
+  almanac = Almanac(year)
+  (file, line_numbers) = write_schedule(almanac, priority, drafts)
+  model = Model {
+    strokes: paint(almanac, priority, drafts),
+    almanac,
+    priority,
+    drafts,
+    line_numbers,
+  }
+
+  schedule = Schedule.read(file)
+  report = Report.new(schedule, year)
+  text = report.text()
+  tables_start = text.find_bytes("Overnights") else panic("the totals are missing")
+  expect text[..tables_start] == model.calendar()
+
+  tables = text[tables_start..].split_text("\n\n")
+    .map(table => { table.lines().map(line => line.words().list().join(" ")) })
+
+  expect tables == [model.overnights(), model.unresolved(), model.handovers(), model.grid_summary()]
+  expect report.unresolved_count() == model.counts(model.year_days())[2]
 }
 
 test "a report agrees with the model" (year: ModelYear, priority: Priority, drafts: Drafts) {
   set_time_limit(120s)
-  almanac = Almanac(year)
-  schedule = Schedule.read(priority.top() + drafts.map(draft => draft.text(almanac)).join(""))
-  report = Report.new(schedule, year)
-  text = report.text()
-  lines = text.lines().map(line => line.words().list().join(" "))
+  check_report(year, priority, drafts)
+}
 
-  painted = paint(almanac, priority, drafts)
-  var counts = [[0; 3]; 13], unresolved = List<Text>(), handovers = List<Text>(), settled = 0
-  for at, day in almanac.days {
-    if day.year != year { continue }
-    date = "{short_names[at % 7]} {almanac.iso(at)}"
-    tonight = painted[at] else Mark.blank
-    counts[day.month - 1][Int(tonight)] += 1
-    counts[12][Int(tonight)] += 1
-    if painted[at] is none { unresolved.push("{date} no grid marks this night") }
-    if painted[at] == :blank { unresolved.push("{date} grids of equal priority conflict") }
-
-    if day.month == 1 and day.day == 1 and painted[at - 1] is none { continue }
-    last_night = painted[at - 1] else Mark.blank
-    if last_night == tonight { continue }
-    source = if painted[at] is none { "no grid" } else { "Draft" }
-    handovers.push("{date} {last_night.person} to {tonight.person} {source}")
-    if last_night != :blank and tonight != :blank { settled += 1 }
+// Generated years seldom end a century, and generated patterns seldom overlap as much as these.
+test "crowded schedules agree with the model, in leap years and others" {
+  set_time_limit(120s)
+  column = each(0, 3, 6)
+  weeks = Draft {
+    kind: :regular,
+    name: :winter,
+    shape: :rotation(2, 0, none, none),
+    column,
+    style: :spaces,
+    is_numbered: true,
+    motif: [:maria, :maria, :david, :blank, :david],
   }
 
-  for at, count in counts {
-    label = if at == 12 { "Total" } else { month_names[at] }
-    expect lines.has("{label} {count[0]} {count[1]} {count[2]} {count.sum()}")
-  }
-
-  expect report.unresolved_count() == unresolved.size
-  expect lines.filter(line => line.get(8) == '-') == unresolved + handovers
-  open = if settled < handovers.size {
-    ", and {handovers.size - settled} not yet settled"
-  } else {
-    ""
-  }
-
-  expect lines.has("Handovers: {settled}{open}")
+  check_report(
+    each(1900, 2000, 2027, 2028),
+    Priority { levels: each([0, 1, 2, 3], [1, 0, 0, 1]) },
+    [
+      weeks,
+      Draft { ..weeks, kind: :school, shape: :rotation(1, 6, none, 120), column: 4, style: :bars },
+      Draft { ..weeks, kind: :holiday, name: :spring, shape: :month(2), style: :tabs },
+      Draft { ..weeks, kind: :holiday, name: :spring, shape: :month(3), motif: [:david] },
+      Draft { ..weeks, kind: :birthday, name: :summer, shape: :rotation(3, 14, 9, 200), column: 1 },
+    ],
+  )
 }
 
 test "any number that's one weekday off is a mistake on its row" (
@@ -76,7 +231,9 @@ test "any number that's one weekday off is a mistake on its row" (
   almanac = Almanac(year)
   top = Priority { levels: [0, 1, 2, 3] }.top()
   position = Int(choice) % draft.placement(almanac).cell_count
-  _ = Schedule.read(top + draft.text(almanac, position)) catch Mistake(mistake) {
+  _ = Schedule.read(
+    "{top}{draft.title()}\n{draft.text(almanac, position)}"
+  ) catch Mistake(mistake) {
     expect mistake.line == 8 + position / 7
     expect mistake.message.contains("under {short_names[(draft.column + position) % 7]}")
     return
