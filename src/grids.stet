@@ -4,6 +4,8 @@ import time { DayNumber }
 pub type Parent = first | second
 
 pub fn Parent.other(self) -> Parent {
+  claim result != self
+
   match self {
     :first => :second
     :second => :first

@@ -6,6 +6,8 @@ import ./grids { Grid, Parent, Rank }
 pub type Outcome = assigned(Parent) | conflict | unmarked
 
 pub fn Outcome.parent(self) -> Parent? {
+  claim every parent: Parent { (result == parent) == (self == :assigned(parent)) }
+
   if self is :assigned(parent) { parent } else { none }
 }
 
@@ -53,8 +55,22 @@ fn best_rank(layers: [Grid], day: DayNumber, parent: Parent) -> Rank? {
   best
 }
 
+// The grid marks the night, and no higher one does.
+spec fn is_on_top(layers: [Grid], day: DayNumber, grid: Grid) -> Bool {
+  grid.mark_on(day) is not none and every rival in layers {
+    if rival.rank < grid.rank { rival.mark_on(day) is none }
+  }
+}
+
 // The positions of the grids that decide a night, or that conflict over it.
 pub fn top_grids(layers: [Grid], day: DayNumber) -> List<Size> {
+  claim every at in result { at < layers.size and is_on_top(layers, day, layers[at]) }
+  claim every at, grid in layers {
+    if is_on_top(layers, day, grid) { result.has(at) }
+  }
+
+  claim every at in 1..result.size { result[at - 1] < result[at] }
+
   var top = List<Size>()
   best = Parent.all.filter_map(parent => best_rank(layers, day, parent)).min() else return top
   for at, grid in layers {
@@ -77,6 +93,13 @@ pub proof fn no_night_is_lost_to_an_equal(
   }
 
   claim decide(layers, day) == :assigned(parent) or decide(layers, day) == :conflict
+}
+
+// The grids that are named for a night never hide a side of a conflict, and never contradict the
+// parent who got it.
+pub proof fn top_grids_explain_the_night(layers: [Grid], day: DayNumber, parent: Parent) {
+  claim (any at in top_grids(layers, day) { layers[at].mark_on(day) == parent })
+    == (decide(layers, day) == :assigned(parent) or decide(layers, day) == :conflict)
 }
 
 // Nobody gains by reordering the grids or by repeating one.

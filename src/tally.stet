@@ -19,6 +19,10 @@ pub fn nights_of(layers: [Grid], year: Year) -> List<Night> {
     result[at].date.day_number() == result[at - 1].date.day_number() + 1
   }
 
+  claim every at, night in result {
+    night.date.day_number() == Date { year, month: 1, day: 1 }.day_number() + at
+  }
+
   claim every night in result { night.outcome == decide(layers, night.date.day_number()) }
 
   dates = Date { year, month: 1, day: 1 }.through(Date { year, month: 12, day: 31 })
@@ -53,6 +57,13 @@ pub fn Handover.is_settled(self) -> Bool { @from is not none and @to is not none
 
 // Who has the children on the morning of January 1.
 pub fn opening_parent(layers: [Grid], year: Year) -> Parent? {
+  spec new_year = Date { year, month: 1, day: 1 }.day_number()
+  claim if any grid in layers { grid.mark_on(new_year - 1) is not none } {
+    result == decide(layers, new_year - 1).parent()
+  } else {
+    result == decide(layers, new_year).parent()
+  }
+
   eve = decide(layers, Date { year: year - 1, month: 12, day: 31 }.day_number())
 
   // A schedule that begins with the year doesn't begin with a handover.
@@ -91,4 +102,48 @@ pub fn handovers_of(opening: Parent?, span: [Night]) -> List<Handover> {
   }
 
   handovers
+}
+
+// No move is ever left off the year's list, on January 1 or any other day.
+pub proof fn every_move_is_listed(
+  layers: [Grid],
+  year: Year,
+  date: Date,
+  from: Parent,
+  to: Parent,
+) {
+  require date.year == year, from != to
+  require decide(layers, date.day_number() - 1) == :assigned(from)
+  require decide(layers, date.day_number()) == :assigned(to)
+  claim handovers_of(opening_parent(layers, year), nights_of(layers, year))
+    .has(Handover { date, from, to })
+
+  nights = nights_of(layers, year)
+  opening = opening_parent(layers, year)
+  at = date.day_number() - Date { year, month: 1, day: 1 }.day_number()
+
+  prove handover_at(opening, nights, at) == Handover { date, from, to }
+  prove range_list(0, nights.size).map(index => handover_at(opening, nights, index))[at]
+    == Handover { date, from, to }
+}
+
+// Nobody is told to hand over children whom they don't have, or on a day when they keep them.
+pub proof fn no_move_is_made_up(layers: [Grid], year: Year) {
+  claim every handover in handovers_of(opening_parent(layers, year), nights_of(layers, year)) {
+    handover.date.year == year
+      and handover.from != handover.to
+      and handover.from == decide(layers, handover.date.day_number() - 1).parent()
+      and handover.to == decide(layers, handover.date.day_number()).parent()
+  }
+
+  nights = nights_of(layers, year)
+  opening = opening_parent(layers, year)
+  prove every at in 0..nights.size {
+    day = handover_at(opening, nights, at)
+    if day.from != day.to {
+      day.from == decide(layers, day.date.day_number() - 1).parent()
+    }
+  } by {
+    cases at == 0
+  }
 }
