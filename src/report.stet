@@ -10,21 +10,30 @@ import ./calendar
 
 type Percent = Decimal(1)
 
-pub type Report {
-  schedule: read Schedule,
-  year: Year,
-  layers: List<Grid>,  // One for each of the schedule's entries.
-  nights: List<Night>,
-}
+pub type Report { schedule: read Schedule, year: Year, layers: List<Grid>, nights: List<Night> }
+  claim @layers == @schedule.entries.map(entry => entry.grid)
+  claim @nights == nights_of(@layers, @year)
 
 pub fn Report.new(schedule: Schedule, year: Year) -> Report {
+  claim identical(result.schedule, schedule) and result.year == year
+
   layers = schedule.entries.map(entry => entry.grid)
   Report { schedule, year, nights: nights_of(layers, year), layers }
 }
 
-pub fn Report.unresolved_count(self) -> Size { totals_of(@nights).unresolved }
+pub fn Report.unresolved_count(self) -> Size {
+  claim result == @nights.count(night => night.outcome is not :assigned(_))
+
+  totals_of(@nights).unresolved
+}
 
 pub fn Report.text(self) -> Text {
+  // The calendar and the handovers come from the very nights that are counted.
+  claim before calendar.draw(drawn, _, _) { drawn == @nights }
+  claim before handovers_of(opening, span) {
+    span == @nights and opening == opening_parent(@layers, @year)
+  }
+
   // Weeks begin on the same day as in the schedule's first grid, or else on Sunday.
   first_column = @schedule.entries.first()?.first_column else 7
   [
