@@ -4,6 +4,7 @@ import ./source { Line }
 import ./weekdays { Weekday, weekday_at, weekday_name }
 
 pub type Heading { pub readonly first_column: Weekday, layout: Layout }
+  claim if @layout is :aligned(titles) { titles.size == 7 }
 
 // Rows are either lined up under the heading with spaces, or divided as it is by bars or tabs.
 // `margin` counts the empty fields before the first weekday, as when a line begins with a bar.
@@ -12,7 +13,56 @@ type Layout = aligned(List<Word>) | divided(divider: Ascii, margin: Size, field_
 // A word, and the columns that it takes up on screen.
 data Word { text: Text, left: Int, right: Int }
 
+// The seven titles each begin the name of a weekday, in order from `first`.
+spec fn names_the_week(titles: [Text], first: Weekday) -> Bool {
+  titles.size == 7 and every at, title in titles {
+    title != ""
+      and weekday_name(weekday_at(first, at)).lower_ascii().starts_with(title.lower_ascii())
+  }
+}
+
+// The word isn't wholly to the left of the title, or wholly to its right.
+spec fn is_under(word: Word, title: Word) -> Bool {
+  not (word.right <= title.left or word.left >= title.right)
+}
+
+spec fn is_only_under(word: Word, titles: [Word], column: Int) -> Bool {
+  0 <= column < titles.size
+    and every at, title in titles { is_under(word, title) == (at == column) }
+}
+
+// Each word is in the cell of the one title that it's under, and the cells have nothing else.
+spec fn are_placed(words: [Word], titles: [Word], cells: [Text]) -> Bool {
+  cells.size == titles.size
+    and (every word in words {
+      any column, cell in cells { is_only_under(word, titles, column) and cell == word.text }
+    })
+    and every column, cell in cells {
+      cell == "" or any word in words { is_only_under(word, titles, column) and cell == word.text }
+    }
+}
+
+// The cells are the fields in the weekdays' places, and the row has nothing else.
+spec fn are_fields(fields: [Text], margin: Int, field_count: Int, cells: [Text]) -> Bool {
+  fields.size == field_count
+    and every at, field in fields { field == (cells.get(at - margin) else "") }
+}
+
 pub fn Heading.read(line: Line) -> Heading {
+  // The places that rows are matched against are those of the weekdays' names.
+  claim if succeeds {
+    match result.layout {
+      :aligned(titles) => titles == words_of(line.text)
+        and names_the_week(titles.map(title => title.text), result.first_column)
+      :divided(divider, margin, field_count) => {
+        fields = fields_of(line.text, divider)
+        fields.size == field_count
+          and margin + 7 <= field_count
+          and names_the_week(fields[margin..margin + 7], result.first_column)
+      }
+    }
+  }
+
   if not line.text.has('|') and not line.text.has('\t') {
     words = words_of(line.text)
     first_column = first_weekday(line, words.map(word => word.text))
@@ -31,8 +81,15 @@ pub fn Heading.read(line: Line) -> Heading {
 
 // Any start of a name will do, even "S" or "T", since the neighbors settle which day it is.
 fn first_weekday(line: Line, titles: [Text]) -> Weekday {
+  claim if succeeds { names_the_week(titles, result) }
+  claim if fails {
+    every first in 1..=7 { not names_the_week(titles, first) }
+  }
+
   if titles.size != 7 { fail not_a_heading(line) }
   for first in 1..=7 {
+    invariant every earlier in 1..first { not names_the_week(titles, earlier) }
+
     var is_match = true
     for at, title in titles {
       name = weekday_name(weekday_at(first, at)).lower_ascii()
@@ -51,6 +108,15 @@ fn not_a_heading(line: Line) -> source.Mistake {
 
 // The text under each of the seven weekdays, which is empty where there's none.
 pub fn Heading.cells_of(self, row: Line) -> List<Text> {
+  claim if succeeds { result.size == 7 }
+  claim if succeeds {
+    match @layout {
+      :aligned(titles) => are_placed(words_of(row.text), titles, result)
+      :divided(divider, margin, field_count) =>
+        are_fields(fields_of(row.text, divider), margin, field_count, result)
+    }
+  }
+
   match @layout {
     :aligned(titles) => aligned_cells(row, titles)
     :divided(divider, margin, field_count) => divided_cells(row, divider, margin, field_count)
@@ -58,6 +124,23 @@ pub fn Heading.cells_of(self, row: Line) -> List<Text> {
 }
 
 fn aligned_cells(row: Line, titles: [Word]) -> List<Text> {
+  spec words = words_of(row.text)
+  claim if succeeds { are_placed(words, titles, result) }
+
+  // A row is accepted just when each word has one title to itself, so nothing is ever guessed.
+  claim succeeds
+    == (not row.text.has('\t')
+      and (every word in words {
+        any column in 0..titles.size { is_only_under(word, titles, column) }
+      })
+      and every title in titles {
+        every later, word in words {
+          every earlier in 0..later {
+            not (is_under(word, title) and is_under(words[earlier], title))
+          }
+        }
+      })
+
   // A tab's width depends on the editor, so there's no telling what's under what.
   if row.text.has('\t') {
     fail row.mistake("this row has a tab, but its heading uses spaces")
@@ -83,12 +166,21 @@ fn Word.overlaps(self, other: Word) -> Bool { @left < other.right and other.left
 
 // A word between two titles, or under two, isn't given to the nearer one, since that's a guess.
 fn column_above(titles: [Word], word: Word) -> Size? {
+  claim if result is some(column) { is_only_under(word, titles, column) }
+  claim if result is none {
+    every column in 0..titles.size { not is_only_under(word, titles, column) }
+  }
+
   column = try titles.find_where(title => title.overlaps(word))
   if titles[column + 1..].any(title => title.overlaps(word)) { return none }
   column
 }
 
 fn divided_cells(row: Line, divider: Ascii, margin: Size, field_count: Size) -> List<Text> {
+  claim if succeeds {
+    result.size == 7 and are_fields(fields_of(row.text, divider), margin, field_count, result)
+  }
+
   fields = fields_of(row.text, divider)
   if fields.size != field_count {
     noun = if divider == '|' { "bars" } else { "tabs" }
@@ -111,6 +203,8 @@ fn fields_of(text: Str, divider: Ascii) -> List<Text> {
 }
 
 fn words_of(text: Str) -> List<Word> {
+  claim every word in result { word.text != "" }
+
   var words = List<Word>(), column = 0, is_in_word = false
   for char in text.chars {
     left = column

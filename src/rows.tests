@@ -53,6 +53,31 @@ test "a cell that isn't plainly under one weekday is a mistake" {
   expect mistake_under(week, "\tM") == "this row has a tab, but its heading uses spaces"
 }
 
+table Glyph       | text: Str  | width: Int {
+  space           | " "        | 1
+  no_break_space  | "\u{a0}"   | 1
+  wide_space      | "\u{3000}" | 2
+  letter          | "M"        | 1
+  two_byte_letter | "É"        | 1
+  combined_letter | "Q\u{301}" | 1
+  wide_letter     | "王"       | 2
+}
+
+// The proofs take a word's columns from `words_of`, so this is what checks them.
+test "a word takes up the columns that it does on screen" (glyphs: List<Glyph>) {
+  var expected = List<Word>(), left = 0
+  for run in glyphs.chunks_by(glyph => glyph.name.ends_with("space")) {
+    right = left + run.sum(glyph => glyph.width)
+    if run[0].name.ends_with("letter") {
+      expected.push(Word { text: run.map(glyph => glyph.text).join(""), left, right })
+    }
+
+    left = right
+  }
+
+  expect words_of(glyphs.map(glyph => glyph.text).join("")) == expected
+}
+
 test "bars or tabs can divide the cells" {
   expect cells_under("|S|M|T|W|T|F|S|", "| | 1 M |2D||||.|") == ",1 M,2D,,,,."
   expect cells_under("S\tM\tT\tW\tT\tF\tS", "\t\tM\tD\t\t\t") == ",,M,D,,,"
