@@ -18,14 +18,60 @@ pub fn Preamble.person(self, parent: Parent) -> read Person {
 }
 
 pub fn Preamble.parent_with(self, initial: Str) -> Parent? {
+  claim (result == :first) == (initial == @first.initial)
+  claim if @first.initial != @second.initial { (result == :second) == (initial == @second.initial) }
+
   Parent.all.first_where(parent => @person(parent).initial == initial)
 }
 
 pub fn Preamble.rank_of(self, kind: Str) -> Rank? { @ranks.get(unicode.name_key(kind)) }
 
+spec fn is_priority(line: Line) -> Bool { not line.is_blank() and line.keyword() == "priority" }
+
+// A kind's rank is the number of `>` signs before it, so kinds that are joined by `=` are equal.
+// No other kind has a rank.
+spec fn states_ranks(order: Str, ranks: Map<Text, Rank>) -> Bool {
+  places = order.split('>').list()
+  (every rank, place in places { all_have_rank(place.split('=').list(), rank, ranks) })
+    and every key, rank in ranks {
+      rank < places.size and has_kind(places[rank].split('=').list(), key)
+    }
+}
+
+spec fn all_have_rank(kinds: [Str], rank: Int, ranks: Map<Text, Rank>) -> Bool {
+  every kind in kinds {
+    ranks.get(unicode.name_key(kind)) is some(given) and given == rank
+  }
+}
+
+spec fn has_kind(kinds: [Str], key: Str) -> Bool {
+  any kind in kinds { unicode.name_key(kind) == key }
+}
+
 pub fn Preamble.read(lines: [Line]) -> Preamble {
+  claim if succeeds {
+    every line in lines {
+      if is_priority(line) { states_ranks(line.rest(), result.ranks) }
+    }
+  }
+
+  // There's no default order.
+  claim if succeeds {
+    any line in lines { is_priority(line) }
+  }
+
+  // An initial never stands for both parents.
+  claim if succeeds { result.first.initial != result.second.initial }
+
   var year: Year? = none, people = List<Person>(), ranks: Map<Text, Rank>? = none
-  for line in lines {
+  for at, line in lines {
+    invariant every earlier in lines[..at] {
+      if is_priority(earlier) { ranks is some(given) and states_ranks(earlier.rest(), given) }
+    }
+
+    invariant ranks is none or any earlier in lines[..at] { is_priority(earlier) }
+    invariant if people.size >= 2 { people[0].initial != people[1].initial }
+
     if line.is_blank() { continue }
     match line.keyword()[..] {
       "year" => {
@@ -64,6 +110,10 @@ pub fn parse_year(text: Str) -> Year? {
 }
 
 fn read_person(line: Line, earlier: [Person]) -> Person {
+  claim if succeeds {
+    every other in earlier { other.initial != result.initial }
+  }
+
   if earlier.size == 2 { fail line.mistake("a schedule has only two parents") }
 
   rest = line.rest()
@@ -90,10 +140,31 @@ fn not_a_parent(line: Line) -> Mistake {
 }
 
 fn read_ranks(line: Line) -> Map<Text, Rank> {
+  claim if succeeds { states_ranks(line.rest(), result) }
+
   var ranks = Map<Text, Rank>()
   order = line.rest()
-  for rank, equals in order.split('>').list() {
-    for kind in equals.split('=') {
+  places = order.split('>').list()
+  for rank, equals in places {
+    invariant every higher in 0..rank {
+      all_have_rank(places[higher].split('=').list(), higher, ranks)
+    }
+
+    invariant every key, given in ranks {
+      given < rank and has_kind(places[given].split('=').list(), key)
+    }
+
+    kinds = equals.split('=').list()
+    for at, kind in kinds {
+      invariant every higher in 0..rank {
+        all_have_rank(places[higher].split('=').list(), higher, ranks)
+      }
+
+      invariant all_have_rank(kinds[..at], rank, ranks)
+      invariant every key, given in ranks {
+        given <= rank and has_kind(places[given].split('=').list(), key)
+      }
+
       key = unicode.name_key(kind)
       if key.is_empty() or key.has('<') or key.has(',') {
         fail line.mistake("expected kinds of grid, as in \"priority holiday > break > regular\"")

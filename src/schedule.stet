@@ -16,7 +16,20 @@ pub data Entry { title: Title, line: Int, first_column: Weekday, grid: Grid }
 
 pub data Title { kind: Text, name: Text, rank: Rank }
 
+// The grid has the rank that the priority line gives to the kind in its title.
+spec fn is_ranked(entry: Entry, preamble: Preamble) -> Bool {
+  preamble.ranks.get(unicode.name_key(entry.title.kind)) == entry.grid.rank
+}
+
 pub fn Schedule.read(file: Str) -> Schedule {
+  claim if succeeds {
+    last Preamble.read returned top and identical(top, result.preamble)
+  }
+
+  claim if succeeds {
+    every entry in result.entries { is_ranked(entry, result.preamble) }
+  }
+
   // An accented initial has to match however it was typed.
   text = unicode.nfc(file)
   lines = source.lines_of(text)
@@ -42,6 +55,10 @@ fn is_title(line: Line) -> Bool { unicode.trim(line.text).starts_with("[") }
 fn begins_grid(line: Line) -> Bool { line.keyword()[..] is "month" | "repeat" }
 
 fn read_section(title_line: Line, body: [Line], preamble: Preamble) -> List<Entry> {
+  claim if succeeds {
+    every entry in result { is_ranked(entry, preamble) }
+  }
+
   title = read_title(title_line, preamble)
   var entries = List<Entry>(), at = next_where(body, 0, line => not line.is_blank())
   while at < body.size {
@@ -60,10 +77,15 @@ fn read_section(title_line: Line, body: [Line], preamble: Preamble) -> List<Entr
 }
 
 fn read_title(line: Line, preamble: Preamble) -> Title {
+  claim if succeeds {
+    preamble.ranks.get(unicode.name_key(result.kind)) == result.rank
+  }
+
   text = printf.replace_control_chars(unicode.words(line.text).join(" "))
   (kind, some(name)) = text.trim_prefix("[").cut(']') else fail not_a_title(line)
   if name.is_blank() { fail not_a_title(line) }
-  rank = preamble.rank_of(kind) else fail line.mistake("\"{kind}\" isn't in the priority line")
+  rank =
+    preamble.rank_of(kind.trim()) else fail line.mistake("\"{kind}\" isn't in the priority line")
   Title { kind: kind.trim(), name: name.trim(), rank }
 }
 
@@ -72,6 +94,8 @@ fn not_a_title(line: Line) -> source.Mistake {
 }
 
 fn read_entry(opening: Line, body: [Line], title: Title, preamble: Preamble) -> Entry {
+  claim if succeeds { result.title == title and result.grid.rank == title.rank }
+
   drawing = read_drawing(opening, body, preamble)
   grid = if opening.keyword() == "month" {
     dating.month_grid(drawing, read_month(opening), title.rank)
