@@ -34,6 +34,17 @@ spec fn weekdays_match(drawing: Drawing, start: Int) -> Bool {
 
 pub fn month_grid(drawing: Drawing, month: YearMonth, rank: Rank) -> Grid {
   require month.year >= 1
+
+  // It's accepted just when it has the month's weeks, its numbers are right, and it marks no other
+  // month.
+  spec first = month.first_day().day_number()
+  spec last = month.last_day().day_number()
+  spec corner = first - (month.first_day().weekday() - drawing.first_column).floor_mod(7)
+  claim succeeds
+    == (drawing.cells.size % 7 == 0
+      and last < corner + drawing.cells.size <= last + 7
+      and numbers_match(drawing.cells, corner)
+      and every at, cell in drawing.cells { cell.mark is none or first <= corner + at <= last })
   claim if succeeds {
     weekdays_match(drawing, result.start) and numbers_match(drawing.cells, result.start)
   }

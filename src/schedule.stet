@@ -106,7 +106,30 @@ fn read_entry(opening: Line, body: [Line], title: Title, preamble: Preamble) -> 
   Entry { title, line: opening.number, first_column: drawing.first_column, grid }
 }
 
+// The cell has the number that its text begins with, and the parent whose initial follows that.
+spec fn says(text: Str, cell: Cell, preamble: Preamble) -> Bool {
+  digits = text.bytes.find_where(byte => not byte.is_digit()) else text.size
+  rest = unicode.trim(text[digits..])
+  cell.number == text[..digits].to_int() and match cell.mark {
+    some(:first) => rest == preamble.first.initial
+    some(:second) => rest == preamble.second.initial
+    none => rest is "" | "." | "-"
+  }
+}
+
 fn read_drawing(opening: Line, body: [Line], preamble: Preamble) -> Drawing {
+  // Each row is the next week, and each of its cells stays in its column.
+  claim if succeeds {
+    result.cells.size == 7 * (body.size - 1)
+      and Heading.read(body[0]) returns heading
+      and result.first_column == heading.first_column
+      and every week in 0..body.size - 1 {
+        heading.cells_of(body[week + 1]) returns texts and every column in 0..7 {
+          says(texts[column], result.cells[7 * week + column], preamble)
+        }
+      }
+  }
+
   if body.is_empty() {
     fail opening.mistake("expected the weekdays on the very next line")
   }
@@ -122,6 +145,8 @@ fn read_drawing(opening: Line, body: [Line], preamble: Preamble) -> Drawing {
 
 // A cell is a day number and then an initial, and either can be left out.
 fn read_cell(text: Str, row: Line, preamble: Preamble) -> Cell {
+  claim if succeeds { says(text, result, preamble) }
+
   digits = text.bytes.find_where(byte => not byte.is_digit()) else text.size
   initial = unicode.trim(text[digits..])
   mark = preamble.parent_with(initial)
@@ -147,6 +172,23 @@ fn parse_month(text: Str) -> YearMonth? {
 
 // Reads "repeat 2 weeks starting DATE", which may go on with "from DATE" and then "through DATE".
 fn read_rotation(line: Line) -> Rotation {
+  // Wherever one of these words is, the date after it has that meaning.
+  spec said = line.rest().lower_ascii().words().list()
+  claim if succeeds {
+    every at in 1..said.size {
+      date = Date.parse(said[at])
+      (said[at - 1] != "starting" or date == result.start)
+        and (said[at - 1] != "from" or date == result.first_night)
+        and (said[at - 1] != "through" or date == result.last_night)
+    }
+  }
+
+  claim if succeeds {
+    (said.has("from") or result.first_night == result.start)
+      and (said.has("through") or result.last_night == Date { year: 9999, month: 12, day: 31 })
+      and result.start <= result.first_night <= result.last_night
+  }
+
   text = line.rest().lower_ascii()
   words = text.words().list()
   [count, "week" | "weeks", "starting", start_text, ..] = words else fail not_a_rotation(line)
