@@ -39,6 +39,12 @@ test "months are drawn in pairs, with each night under its weekday" {
     """)
 }
 
+test "a wide or accented initial doesn't move the month beside it" {
+  (initial, same_width) = each(("王", "XX"), ("É", "X"))
+  expect draw(turns(2027), parents(initial), 7).replace(initial, same_width)
+    == draw(turns(2027), parents(same_width), 7)
+}
+
 test "a drawn month reads back as the same nights" (
   year: Year,
   month: time.Month,

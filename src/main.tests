@@ -101,8 +101,21 @@ test "bad input exits with 2, and nothing is counted" with scenarios {
     scenarios.write_file("latin1", [0xc9])
     expect run_command("latin1")
       == CommandResult { exit_code: 2, stderr: "nights: latin1: save it as plain UTF-8 text\n" }
-    expect run_command("", input: "").exit_code == 2
+    expect run_command("", input: "") == CommandResult {
+      exit_code: 2,
+      stderr: "nights: standard input: the schedule needs two lines such as \"parent M Maria\" before its first title\n",
+    }
+
     expect run_command("family.txt --year 0").exit_code == 2
+  })
+}
+
+test "a schedule can't put control characters in the report or a message" with scenarios {
+  with_tool(() => {
+    word = each("Maria", "Easter", "27M")
+    result = run_command("", input: family.replace(word, "{word}\u{1b}[2J"))
+    expect result.exit_code == if word == "27M" { 2 } else { 0 }
+    expect not (result.stdout + result.stderr).has(0x1b)
   })
 }
 

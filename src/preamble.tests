@@ -28,12 +28,15 @@ test mistake_in {
   valid + "priority b > a"     => "5: the priority is given twice"
   valid + "parent G Gran"      => "5: a schedule has only two parents"
   "year 27"                    => `1: expected a year, as in "year 2027"`
+  "year 207"                   => `1: expected a year, as in "year 2027"`
   "year 0000"                  => `1: expected a year, as in "year 2027"`
   "parent Maria Lopez"         => `1: expected one letter and a name, as in "parent M Maria"`
   "parent M"                   => `1: expected one letter and a name, as in "parent M Maria"`
+  "parent Ma Maria"            => `1: expected one letter and a name, as in "parent M Maria"`
   "parent 1 Maria"             => `1: expected one letter and a name, as in "parent M Maria"`
   "parent M Mom\nparent m Max" => "2: both parents have the initial m, so choose another letter for one"
   "parent A Sam\nparent B Sam" => "2: both parents are named Sam"
+  "parent A Sam\nparent B SAM" => "2: both parents are named SAM"
   "priority a > b > A"         => `1: "A" has two places in the priority`
   "priority a = a"             => `1: "a" has two places in the priority`
   "priority"                   => `1: expected kinds of grid, as in "priority holiday > break > regular"`

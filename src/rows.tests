@@ -81,6 +81,7 @@ test "a word takes up the columns that it does on screen" (glyphs: List<Glyph>) 
 test "bars or tabs can divide the cells" {
   expect cells_under("|S|M|T|W|T|F|S|", "| | 1 M |2D||||.|") == ",1 M,2D,,,,."
   expect cells_under("S\tM\tT\tW\tT\tF\tS", "\t\tM\tD\t\t\t") == ",,M,D,,,"
+  expect cells_under("S\t|M\t|T\t|W\t|T\t|F\t|S", "M\t|\u{a0}|\u{a0}D\t||||") == "M,,D,,,,"
   expect mistake_under("|S|M|T|W|T|F|S|", "M|M|M|M|M|M|M")
     == "expected 8 bars, as in the heading, but found 6"
   expect mistake_under("|S|M|T|W|T|F|S|", "M|M|M|M|M|M|M||") == "\"M\" isn't under a weekday"

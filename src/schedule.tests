@@ -1,3 +1,6 @@
+import ./drafts { Almanac, Draft, Drafts, ModelYear, Priority, write_schedule }
+import ./source { Mistake }
+
 // The lines that follow these are numbered from 5.
 const top = "year 2027\nparent M Maria\nparent É Élise\npriority holiday > regular\n"
 const week = "Mo  Tu  We  Th  Fr  Sa  Su\n"
@@ -59,19 +62,20 @@ test marks_of_repeat {
 }
 
 test mistake_in {
-  "[summer] July"                           => `5: "summer" isn't in the priority line`
-  "[holiday July"                           => `5: expected a kind and a name, as in "[holiday] Thanksgiving"`
-  "[holiday]"                               => `5: expected a kind and a name, as in "[holiday] Thanksgiving"`
-  "[holiday] Easter\n\n[regular] Weeks"     => "5: this title has no grid under it"
-  "[holiday] Easter\nmonth March 2027"      => "6: expected the weekdays on the very next line"
-  "[holiday] Easter\nmonth Ma 2027\n{week}" => `6: expected a month, as in "month March 2027"`
-  "[holiday] Easter\nmonth March\n{week}"   => `6: expected a month, as in "month March 2027"`
-  february + "M\n\nM\nM\n"                  => "6: this grid needs 4 rows, one for each week, but has 1 (put a dot in a week that has no marks)"
-  february + ".\n.\n.\n.\n\nM"              => "13: expected a grid to begin here, with a month or repeat line"
-  february + "X"                            => `8: can't read "X": a cell has a day number, M or É, both, or a dot`
-  february + "MÉ"                           => `8: can't read "MÉ": a cell has a day number, M or É, both, or a dot`
-  february + "001"                          => `8: can't read "001": a cell has a day number, M or É, both, or a dot`
-  february + "    1M\n.\n.\n."              => "8: day 1 is in the wrong place: that cell, under Tuesday, is 2027-02-02"
+  "[summer] July"                              => `5: "summer" isn't in the priority line`
+  "[holiday July"                              => `5: expected a kind and a name, as in "[holiday] Thanksgiving"`
+  "[holiday]"                                  => `5: expected a kind and a name, as in "[holiday] Thanksgiving"`
+  "[holiday] Easter\n\n[regular] Weeks"        => "5: this title has no grid under it"
+  "[holiday] Easter\nmonth March 2027"         => "6: expected the weekdays on the very next line"
+  "[holiday] Easter\nmonth Ma 2027\n{week}"    => `6: expected a month, as in "month March 2027"`
+  "[holiday] Easter\nmonth Marzo 2027\n{week}" => `6: expected a month, as in "month March 2027"`
+  "[holiday] Easter\nmonth March\n{week}"      => `6: expected a month, as in "month March 2027"`
+  february + "M\n\nM\nM\n"                     => "6: this grid needs 4 rows, one for each week, but has 1 (put a dot in a week that has no marks)"
+  february + ".\n.\n.\n.\n\nM"                 => "13: expected a grid to begin here, with a month or repeat line"
+  february + "X"                               => `8: can't read "X": a cell has a day number, M or É, both, or a dot`
+  february + "MÉ"                              => `8: can't read "MÉ": a cell has a day number, M or É, both, or a dot`
+  february + "001"                             => `8: can't read "001": a cell has a day number, M or É, both, or a dot`
+  february + "    1M\n.\n.\n."                 => "8: day 1 is in the wrong place: that cell, under Tuesday, is 2027-02-02"
 }
 
 test mistake_in_repeat {
@@ -93,4 +97,53 @@ test "a repeat line has a fixed form" {
     "1 week starting 2027-01-04 until 2027-06-01",
   )
   expect mistake_in_repeat(words).starts_with(`6: expected "repeat N weeks starting DATE"`)
+}
+
+test "only a line that begins with # is a comment" {
+  schedule = Schedule.read("{top}[holiday] Trip #2\nmonth February 2027\n{week}M\n.\n.\n.")
+  expect schedule.entries[0].title.name == "Trip #2"
+}
+
+type Untidiness = indented | trailing_spaces | capitals | comments | windows_endings
+
+fn untidy(line: Str, how: Untidiness) -> Text {
+  match how {
+    :indented => " \u{a0}{line}"
+    :trailing_spaces => "{line} \u{a0}"
+    :capitals => line.upper_ascii()
+    :comments => "{line}\n  # [holiday] M M D"
+    :windows_endings => "{line}\r"
+  }
+}
+
+fn grids_in(text: Str) -> List<Grid> { Schedule.read(text).entries.map(entry => entry.grid) }
+
+test "untidy typing changes no grid" (
+  year: ModelYear,
+  priority: Priority,
+  drafts: Drafts,
+  how: Untidiness,
+) {
+  (tidy, _) = write_schedule(Almanac(year), priority, drafts)
+  expect grids_in(tidy.lines().map(line => "{untidy(line, how)}\n").join("")) == grids_in(tidy)
+}
+
+type Slip = left_out | repeated | commented_out | blank_line_above
+
+// Each of these would move the rows below it by a week, and a grid needn't have numbers to show
+// that.
+test "a slip of a whole row is a mistake" (year: ModelYear, draft: Draft, choice: u8, slip: Slip) {
+  almanac = Almanac(year)
+  (text, line_numbers) = write_schedule(almanac, Priority { levels: [0, 1, 2, 3] }, [draft])
+  var lines: List<Text> = text.lines().map(line => copy line)
+  first_row = line_numbers[0] + 1
+  at = first_row + Int(choice) % (lines.size - first_row)
+  match slip {
+    :left_out => _ = lines.remove(at)
+    :repeated => lines.insert(at, lines[at])
+    :commented_out => lines[at] = "# {lines[at]}"
+    :blank_line_above => lines.insert(at, "")
+  }
+
+  expect Schedule.read(lines.join("\n")) fails Mistake { .. }
 }
