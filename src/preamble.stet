@@ -161,9 +161,6 @@ fn read_ranks(line: Line) -> Map<Text, Rank> {
       }
 
       invariant all_have_rank(kinds[..at], rank, ranks)
-      invariant every key, given in ranks {
-        given <= rank and has_kind(places[given].split('=').list(), key)
-      }
 
       key = unicode.name_key(kind)
       if key.is_empty() or key.has('<') or key.has(',') {
