@@ -113,8 +113,9 @@ test "bad input exits with 2, and nothing is counted" with scenarios {
 test "a schedule can't put control characters in the report or a message" with scenarios {
   with_tool(() => {
     word = each("Maria", "Easter", "27M")
-    result = run_command("", input: family.replace(word, "{word}\u{1b}[2J"))
-    expect result.exit_code == if word == "27M" { 2 } else { 0 }
+    (more, exit_code) = each(("", 0), (birthday, 1))
+    result = run_command("", input: family.replace(word, "{word}\u{1b}[2J") + more)
+    expect result.exit_code == if word == "27M" { 2 } else { exit_code }
     expect not (result.stdout + result.stderr).has(0x1b)
   })
 }

@@ -46,6 +46,10 @@ pub fn Report.text(self) -> Text {
 }
 
 fn Report.overnights(self) -> Text {
+  claim any totals_row(label, totals) returned _ {
+    label == "Total" and totals == totals_of(@nights)
+  }
+
   preamble = @schedule.preamble
   var rows: List<List<Text>> = [
     ["Overnights", preamble.first.name, preamble.second.name, "Unresolved", "Nights"],
