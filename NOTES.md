@@ -23,3 +23,5 @@
 - A grid's night counts as overridden when a higher grid marks it, even for the same parent.
 - Shares are of the whole year, unresolved nights included. Each is rounded to a tenth by itself, so they may not add up to exactly 100%.
 - The printed weeks begin on the same weekday as the schedule's first grid.
+- A year in the file needs four digits, but `--year` takes any from 1 to 9999, so `--year 27` doesn't mean 2027.
+- Control characters in a name or a title are never printed as they are.

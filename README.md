@@ -52,13 +52,26 @@ Line each cell up under its weekday with spaces, in a fixed-width font. Or divid
 
 ## What's proved, and what's tested
 
-Proved, for every input to the step concerned:
+Each proof is about one step, and holds for every input to it on which it doesn't panic.
+
+**Reading.** Proved:
+- A kind's rank is its place in the priority line, kinds joined by `=` are equal, and each grid has the rank of the kind in its title. The parents' initials differ.
+- A heading is accepted only if it names the seven weekdays in order. A lined-up row is accepted exactly when it has no tab and each word has one weekday to itself, and the word goes to that weekday alone. In a divided row, each field goes to the weekday in the same place. No word or field is dropped.
+- Each row is the next week, and each cell has the number and the parent that its text gives.
+- The dates after `starting`, `from` and `through` are read as a pattern's first cell, first night and last night.
+
+Only tested: splitting the file into lines, titles, grids, words and fields; measuring the columns that a word takes up; ignoring case in a kind; reading the year, a month's name and the number of weeks; handing what was read to the step that dates it; and, apart from a lined-up row, that correct text is accepted.
+
+**Dating and counting.** Proved:
+- A grid's cells are accepted exactly when there's a row for each week, each printed number is that of its cell's date, a pattern starts under its first weekday, and a month has no mark outside it.
+- Each cell's date then falls on its column's weekday, and its mark counts for that date while the grid is in force. A pattern's marks return after each whole cycle, and it marks nothing outside its first and last nights.
 - The year has each of its 365 or 366 nights once. Each is counted for one parent or as unresolved, and the counts add up.
 - A parent gets a night exactly when a grid names them and outranks every grid that names the other. So a tie at the top goes to neither, and reordering or repeating grids changes nothing.
-- If a grid's cells are accepted, each one's date falls on its column's weekday, each printed number is that date's, and each mark counts for that date while the grid is in force. A pattern's marks return after each whole cycle.
-- From January 2 on, the handovers are exactly the days when the parent differs from the night before, or the nights pass into or out of being unresolved.
+- The grids that are found for a night are exactly the highest that mark it, so both sides of a conflict are among them.
+- The handovers are exactly the days when the parent differs from the night before, or the nights pass into or out of being unresolved. That includes January 1, if a grid marks the night before it.
 
-Only tested:
-- Reading the text, which includes the priority line and finding which weekday a cell is under, and that a correct month grid is accepted.
-- The handover on January 1, and which grids are named for a conflict or a handover.
-- Printing the report from the proved results. Its totals, unresolved nights and handovers are compared with an independent model on generated schedules, and its months are read back.
+**Reporting.** Proved:
+- The calendar, the Total row and the handovers are worked out from the same nights: those of the schedule that was read, in the year that was asked for.
+- A schedule with a mistake exits with 2 and prints no report. For any other, the exit code is 3 if writing the report fails, and otherwise 0 or 1 as described above.
+
+Only tested: turning those results into text, and working out the monthly rows, the shares, the count of settled handovers and the Marked and Overridden columns. Every line of the report is compared with an independent model, on generated schedules for the years 2 to 9998 with any order of priority.
