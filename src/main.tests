@@ -110,6 +110,16 @@ test "bad input exits with 2, and nothing is counted" with scenarios {
   })
 }
 
+test "a grid that's pasted in with other line breaks isn't lost in a comment" with scenarios {
+  with_tool(() => {
+    pasted = "# Agreed in May\n{birthday}".replace("\n", each("\r", "\u{b}", "\u{2028}"))
+    expect run_command("", input: family + pasted) == CommandResult {
+      exit_code: 2,
+      stderr: "nights: standard input, line 45: this line has a hidden line break, so retype the break with Enter, or save the file with Windows or Unix line endings\n",
+    }
+  })
+}
+
 test "a schedule can't put control characters in the report or a message" with scenarios {
   with_tool(() => {
     word = each("Maria", "Easter", "27M")
