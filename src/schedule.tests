@@ -147,3 +147,43 @@ test "a slip of a whole row is a mistake" (year: ModelYear, draft: Draft, choice
 
   expect Schedule.read(lines.join("\n")) fails Mistake { .. }
 }
+
+// Each of these begins a new line in some editors.
+table LineBreak       | text: Str {
+  carriage_return     | "\r"
+  vertical_tab        | "\u{b}"
+  form_feed           | "\u{c}"
+  next_line           | "\u{85}"
+  line_separator      | "\u{2028}"
+  paragraph_separator | "\u{2029}"
+}
+
+fn titled_grids(schedule: Schedule) -> List<(Title, Grid)> {
+  schedule.entries.map(entry => (entry.title, entry.grid))
+}
+
+test "however its lines end, a schedule is read as it looks or else refused" (
+  priority: Priority,
+  drafts: Drafts,
+  how: Untidiness,
+  line_break: LineBreak,
+  choice: u8,
+) {
+  (tidy, _) = write_schedule(Almanac(2027), priority, drafts)
+  typed = tidy.lines().map(line => "{untidy(line, how)}\n").join("")
+  expected = titled_grids(Schedule.read(typed))
+  lines = typed.lines()
+
+  // One line, a few, or the rest of the file came from another editor.
+  first = Int(choice) % lines.size
+  for count in [1, 2, 5, lines.size] {
+    var text = ""
+    for at, line in lines {
+      text.add(line)
+      text.add(if first <= at < first + count { line_break.text } else { "\n" })
+    }
+
+    schedule = Schedule.read(text) catch _ { continue }
+    expect titled_grids(schedule) == expected
+  }
+}
