@@ -24,4 +24,5 @@
 - Shares are of the whole year, unresolved nights included. Each is rounded to a tenth by itself, so they may not add up to exactly 100%.
 - The printed weeks begin on the same weekday as the schedule's first grid.
 - A year in the file needs four digits, but `--year` takes any from 1 to 9999, so `--year 27` doesn't mean 2027.
+- Text after any other kind of line break than LF or CR LF, such as a lone CR or a word processor's soft break, is an error, even in a comment. A line may begin with a page break.
 - Control characters in a name or a title are never printed as they are.

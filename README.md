@@ -14,7 +14,7 @@ With no file, it reads standard input. It exits with:
 
 ## Writing a schedule
 
-A schedule is a UTF-8 text file. [examples/family.txt](examples/family.txt) is a fuller one than this:
+A schedule is a UTF-8 text file, with Windows or Unix line endings. [examples/family.txt](examples/family.txt) is a fuller one than this:
 
 ```
 year 2027

@@ -187,3 +187,17 @@ test "however its lines end, a schedule is read as it looks or else refused" (
     expect titled_grids(schedule) == expected
   }
 }
+
+test "a line break is refused just where there's text after it" {
+  line_break = each(LineBreak.all).text
+  expect mistake_in("\u{c}{february}M{line_break} \n.\n.\n.{line_break}") == "no mistake"
+
+  // The mark would seem to be under Monday, and be counted for Tuesday.
+  expect mistake_in("{february}    {line_break}M\n.\n.\n.")
+    .starts_with("8: this line has a hidden line break")
+
+  // The second grid would have the first one's priority.
+  regular = "[regular] Weeks\nrepeat 1 week starting 2027-01-04\n{week}M"
+  expect mistake_in("{february}M\n.\n.\n.\n# The usual{line_break}{regular}")
+    .starts_with("12: this line has a hidden line break")
+}

@@ -11,11 +11,29 @@ pub fn Line.mistake(self, message: Str) -> Mistake { Mistake { line: @number, me
 // Numbers the lines, and leaves out the comments.
 pub fn lines_of(text: Str) -> List<Line> {
   var lines = List<Line>()
-  for at, line in text.lines() {
-    if not unicode.trim(line).starts_with("#") { lines.push(Line { number: at + 1, text: line }) }
+  for at, typed in text.lines() {
+    line = Line { number: at + 1, text: typed }
+    if line.hides_another() {
+      fail line.mistake(
+        "this line has a hidden line break, so retype the break with Enter, or save the file with Windows or Unix line endings"
+      )
+    }
+
+    if not unicode.trim(typed).starts_with("#") { lines.push(line) }
   }
 
   lines
+}
+
+// Some editors begin a new line at these and others don't, so either reading would be a guess.
+fn is_line_break(char: Char) -> Bool {
+  char is '\r' | '\u{b}' | '\u{c}' | '\u{85}' | '\u{2028}' | '\u{2029}'
+}
+
+// A break at the end of a line hides nothing, and neither does a page break at its start.
+fn Line.hides_another(self) -> Bool {
+  (text, _) = unicode.split_suffix_where(@text.trim_prefix("\u{c}"), char => char.is_space())
+  text.chars.any(is_line_break)
 }
 
 pub fn Line.is_blank(self) -> Bool { unicode.trim(@text).is_empty() }
