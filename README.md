@@ -73,5 +73,6 @@ Only tested: splitting the file into lines, titles, grids, words and fields; mea
 **Reporting.** Proved:
 - The calendar, the Total row and the handovers are worked out from the same nights: those of the schedule that was read, in the year that was asked for.
 - A schedule with a mistake exits with 2 and prints no report. For any other, the exit code is 3 if writing the report fails, and otherwise 0 or 1 as described above.
+- Once the command line is accepted, the exit code is 0 or 1 only if a report was written.
 
 Only tested: turning those results into text, and working out the monthly rows, the shares, the count of settled handovers and the Marked and Overridden columns. Every line of the report is compared with an independent model, on generated schedules for the years 2 to 9998 with any order of priority.

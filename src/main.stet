@@ -52,6 +52,11 @@ fn main() -> u8 {
     last Report.unresolved_count returned count and result == min(count, 1)
   }
 
+  // Once the options are accepted, the exit code is never 0 or 1 unless a report was written.
+  claim if result <= 1 {
+    print returned _ or cli.read<Options>(_, _, _, _, _) failed _
+  }
+
   options = cli.read<Options>("nights") catch e { return cli.report(e) }
   name = options.file?.text() else "standard input"
   bytes = io.reader_or_stdin(options.file?.path()).read_all() catch e {
