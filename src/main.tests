@@ -110,6 +110,15 @@ test "bad input exits with 2, and nothing is counted" with scenarios {
   })
 }
 
+test "a long file name doesn't push the mistake out of its message" with scenarios {
+  with_tool(() => {
+    name = "{"draft-".repeat(40)}.txt"
+    scenarios.write_file(name, family.replace("    27M", "27M"))
+    expect run_command(name).stderr
+      == "nights: {name}, line 34: day 27 is in the wrong place: that cell, under Friday, is 2027-03-26\n"
+  })
+}
+
 test "a grid that's pasted in with other line breaks isn't lost in a comment" with scenarios {
   with_tool(() => {
     pasted = "# Agreed in May\n{birthday}".replace("\n", each("\r", "\u{b}", "\u{2028}"))

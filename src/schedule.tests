@@ -99,6 +99,14 @@ test "a repeat line has a fixed form" {
   expect mistake_in_repeat(words).starts_with(`6: expected "repeat N weeks starting DATE"`)
 }
 
+test "an invisible character is neither a blank line nor an empty week" {
+  invisible = each("\u{200b}", "\u{feff}")
+  expect mistake_in("{february}M\n{invisible}\n.\n.")
+    == "9: \"{invisible}\" isn't lined up under exactly one weekday"
+  expect mistake_in("{february}M\n.\n.\n.\n\n{invisible}\n")
+    == "13: expected a grid to begin here, with a month or repeat line"
+}
+
 test "only a line that begins with # is a comment" {
   schedule = Schedule.read("{top}[holiday] Trip #2\nmonth February 2027\n{week}M\n.\n.\n.")
   expect schedule.entries[0].title.name == "Trip #2"
