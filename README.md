@@ -9,7 +9,7 @@
 With no file, it reads standard input. It exits with:
 - 0 if every night has a parent.
 - 1 if some nights are unresolved. The whole report is still printed.
-- 2 if the schedule can't be read or has a mistake. It reports the first one, and counts nothing.
+- 2 if the schedule can't be read or has a mistake. It reports the first one that it finds, and counts nothing.
 - 3 if the report couldn't be written, or 141 if it was piped to a program that stopped reading.
 
 ## Writing a schedule
@@ -38,7 +38,7 @@ Sun Mon Tue Wed Thu Fri Sat
 28  29  30
 ```
 
-**The top** gives the year, each parent's initial and name, and the kinds of grid from the highest priority to the lowest. The kinds are your own words, and `=` makes two equal, as in `birthday = holiday > regular`. A line that begins with `#` is a comment.
+**The top** gives the year, each parent's initial and name, and the kinds of grid from the highest priority to the lowest. The kinds are your own words, and `=` makes two equal, as in `birthday = holiday > regular`. A line that begins with `#` is a comment. To leave a grid out, put `#` before each of its lines, since a grid whose title is gone joins the title above it.
 
 **A title**, `[kind] Name`, has one or more grids under it. A grid is one of these lines, then the seven weekdays starting from any of them, then a row for each week:
 - `month November 2027` needs every week of that month, and the first row holds the 1st.
@@ -60,7 +60,7 @@ Each proof is about one step, and holds for every input to it on which it doesn'
 - Each row is the next week, and each cell has the number and the parent that its text gives.
 - The dates after `starting`, `from` and `through` are read as a pattern's first cell, first night and last night.
 
-Only tested: splitting the file into lines, titles, grids, words and fields; measuring the columns that a word takes up; ignoring case in a kind; reading the year, a month's name and the number of weeks; handing what was read to the step that dates it; and, apart from a lined-up row, that correct text is accepted.
+Only tested: reading the whole file, and splitting it into lines, titles, grids, words and fields so that none is lost; pairing each initial with its parent's name; measuring the columns that a word takes up; ignoring case in a kind; reading the year, a month's name and the number of weeks; handing what was read to the step that dates it; and, apart from a lined-up row, that correct text is accepted.
 
 **Dating and counting.** Proved:
 - A grid's cells are accepted exactly when there's a row for each week, each printed number is that of its cell's date, a pattern starts under its first weekday, and a month has no mark outside it.
@@ -72,7 +72,7 @@ Only tested: splitting the file into lines, titles, grids, words and fields; mea
 
 **Reporting.** Proved:
 - The calendar, the Total row and the handovers are worked out from the same nights: those of the schedule that was read, in the year that was asked for.
-- A schedule with a mistake exits with 2 and prints no report. For any other, the exit code is 3 if writing the report fails, and otherwise 0 or 1 as described above.
+- A schedule that's refused exits with 2 and prints no report. For any other, the exit code is 3 if writing the report fails, and otherwise 0 or 1 as described above. A closed pipe is the exception, since it ends the program at once with 141.
 - Once the command line is accepted, the exit code is 0 or 1 only if a report was written.
 
 Only tested: turning those results into text, and working out the monthly rows, the shares, the count of settled handovers and the Marked and Overridden columns. Every line of the report is compared with an independent model, on generated schedules for the years 2 to 9998 with any order of priority.
