@@ -5,6 +5,13 @@
 - **Does a conflict matter when a higher grid covers that night?** We say no: the higher grid decides, and the night isn't unresolved.
 - **Can siblings have different schedules?** We say that a file is one schedule, for two parents. Siblings who differ each get a file.
 - **Is the year always January to December?** We say yes. A night belongs to the date of its evening, so New Year's Eve counts in the old year.
+- **Should every grid need its own title?** We say no. So if only a title is deleted or commented out, its grid silently takes the name and priority of the title above. One title for each grid would make that an error, but a break that crosses months would repeat its title.
+- **Should a grid that marks no night of the year be more than a note?** We only flag it in the last table. So `--year 2028` on a 2027 schedule counts no month grids and can exit with 0, as can a holiday whose year is mistyped. It could warn on standard error too.
+- **Should a pattern need an end, and may it have marks that never count?** A holiday drawn with `repeat` and no `through` recurs all year, and a mark that `from` or `through` cuts off is ignored, even `25D`. Only the Marked column shows either. Both could be errors.
+- **Should `--year` need four digits, as the file does?** It takes any year from 1 to 9999, so `--year 27` counts the year 27, where a schedule for 2027 leaves every night unresolved.
+- **Should invisible characters be ignored?** We refuse a zero-width space or a byte-order mark in a row, before a title or on an empty line, as when two Notepad files are joined. The message names the line, but that line looks right.
+- **May an initial be Hebrew or Arabic?** It may, and cells count in the order they were typed. An editor that shows such a row from right to left puts them under other weekdays, and only day numbers would catch that. Such initials could be refused.
+- **Should a closed pipe exit with 3, like other lost output?** It exits quietly with 141, as most commands do.
 
 ## Rules that must always hold
 1. Every night of the year is with exactly one parent or is listed as unresolved, and the counts add up to the days in the year.
@@ -23,6 +30,5 @@
 - A grid's night counts as overridden when a higher grid marks it, even for the same parent.
 - Shares are of the whole year, unresolved nights included. Each is rounded to a tenth by itself, so they may not add up to exactly 100%.
 - The printed weeks begin on the same weekday as the schedule's first grid.
-- A year in the file needs four digits, but `--year` takes any from 1 to 9999, so `--year 27` doesn't mean 2027.
-- Text after any other kind of line break than LF or CR LF, such as a lone CR or a word processor's soft break, is an error, even in a comment. A line may begin with a page break.
+- Only LF and CR LF end a line. Text after another kind of break, such as a lone CR or a word processor's soft break, is an error, even in a comment. A line may begin with a page break.
 - Control characters in a name or a title are never printed as they are.
