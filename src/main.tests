@@ -146,3 +146,13 @@ test "a reader that goes away ends the tool with 141" with scenarios {
     expect process.wait_for_exit(1m) == 141
   })
 }
+
+test "a grid that has lost its title isn't counted under the one above" with scenarios {
+  with_tool(() => {
+    expect run_command("", input: family.replace("[break] Summer", "# [break] Summer"))
+      == CommandResult {
+        exit_code: 2,
+        stderr: "nights: standard input, line 23: this grid needs its own title above it, as in \"[holiday] Thanksgiving\"\n",
+      }
+  })
+}
