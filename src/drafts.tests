@@ -136,12 +136,11 @@ pub fn Draft.placement(self, almanac: Almanac) -> Placement {
 
 pub fn Draft.title(self) -> Text { "[{@kind.name}] {@name.name}" }
 
-// Writes out a schedule, and gives the number of the line on which each of its grids begins. A grid
-// shares the title above it if it can.
+// Writes out a schedule, and gives the number of the line on which each of its grids begins.
 pub fn write_schedule(almanac: Almanac, priority: Priority, drafts: [Draft]) -> (Text, List<Int>) {
   var text = priority.top(), line_numbers = List<Int>()
-  for at, draft in drafts {
-    if at == 0 or draft.title() != drafts[at - 1].title() { text.add("\n{draft.title()}\n") }
+  for draft in drafts {
+    text.add("\n{draft.title()}\n")
     line_numbers.push(text.count("\n") + 1)
     text.add(draft.text(almanac))
   }

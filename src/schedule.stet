@@ -21,6 +21,21 @@ spec fn is_ranked(entry: Entry, preamble: Preamble) -> Bool {
   preamble.ranks.get(unicode.name_key(entry.title.kind)) == entry.grid.rank
 }
 
+// The entry's title is the one on this line, and its grid is the very first thing below that.
+spec fn is_headed_by(entry: Entry, title_line: Line, below: [Line], preamble: Preamble) -> Bool {
+  read_title(title_line, preamble) returns title
+    and title == entry.title
+    and any at, line in below {
+      line.number == entry.line and every between in below[..at] { between.is_blank() }
+    }
+}
+
+spec fn has_own_title(entry: Entry, lines: [Line], preamble: Preamble) -> Bool {
+  any at, line in lines {
+    is_title(line) and is_headed_by(entry, line, lines[at + 1..], preamble)
+  }
+}
+
 pub fn Schedule.read(file: Str) -> Schedule {
   claim if succeeds {
     last Preamble.read returned top and identical(top, result.preamble)
@@ -28,6 +43,11 @@ pub fn Schedule.read(file: Str) -> Schedule {
 
   claim if succeeds {
     every entry in result.entries { is_ranked(entry, result.preamble) }
+  }
+
+  claim if succeeds {
+    last source.lines_of returned numbered
+      and every entry in result.entries { has_own_title(entry, numbered, result.preamble) }
   }
 
   // An accented initial has to match however it was typed.

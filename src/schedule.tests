@@ -156,6 +156,28 @@ test "a slip of a whole row is a mistake" (year: ModelYear, draft: Draft, choice
   expect Schedule.read(lines.join("\n")) fails Mistake { .. }
 }
 
+test "whichever title is lost, the mistake names its grid and asks for one" (
+  priority: Priority,
+  drafts: Drafts,
+  is_deleted: Bool,
+  has_blank_lines: Bool,
+) {
+  (text, line_numbers) = write_schedule(Almanac(2027), priority, drafts)
+  for opening in line_numbers {
+    var lines: List<Text> =
+      text.lines().map(line => if line == "" and not has_blank_lines { "#" } else { copy line })
+    if is_deleted { _ = lines.remove(opening - 2) } else { lines[opening - 2].insert(0, "# ") }
+
+    _ = Schedule.read(lines.join("\n")) catch mistake {
+      expect mistake.line == if is_deleted { opening - 1 } else { opening }
+      expect mistake.message.contains("title")
+      continue
+    }
+
+    panic("the schedule was accepted")
+  }
+}
+
 // Each of these begins a new line in some editors.
 table LineBreak       | text: Str {
   carriage_return     | "\r"
