@@ -5,7 +5,6 @@
 - **Does a conflict matter when a higher grid covers that night?** We say no: the higher grid decides, and the night isn't unresolved.
 - **Can siblings have different schedules?** We say that a file is one schedule, for two parents. Siblings who differ each get a file.
 - **Is the year always January to December?** We say yes. A night belongs to the date of its evening, so New Year's Eve counts in the old year.
-- **Should every grid need its own title?** We say no. So if only a title is deleted or commented out, its grid silently takes the name and priority of the title above. One title for each grid would make that an error, but a break that crosses months would repeat its title.
 - **Should a grid that marks no night of the year be more than a note?** We only flag it in the last table. So `--year 2028` on a 2027 schedule counts no month grids and can exit with 0, as can a holiday whose year is mistyped. It could warn on standard error too.
 - **Should a pattern need an end, and may it have marks that never count?** A holiday drawn with `repeat` and no `through` recurs all year, and a mark that `from` or `through` cuts off is ignored, even `25D`. Only the Marked column shows either. Both could be errors.
 - **Should `--year` need four digits, as the file does?** It takes any year from 1 to 9999, so `--year 27` counts the year 27, where a schedule for 2027 leaves every night unresolved.
@@ -19,6 +18,7 @@
 3. When grids of equal priority disagree and nothing outranks them, neither parent gets the night: not by order, not by majority, and not from a lower grid.
 4. A mark counts for the date at which it's drawn. A date under the wrong weekday is an error, and nothing is counted.
 5. A handover is listed on each day when the children change homes, and on no other day.
+6. A grid counts only with the name and priority of its own title.
 
 ## Other rules
 - A pattern marks nothing before its first cell, and a `from` date earlier than that is an error.

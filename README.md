@@ -38,9 +38,9 @@ Sun Mon Tue Wed Thu Fri Sat
 28  29  30
 ```
 
-**The top** gives the year, each parent's initial and name, and the kinds of grid from the highest priority to the lowest. The kinds are your own words, and `=` makes two equal, as in `birthday = holiday > regular`. A line that begins with `#` is a comment. To leave a grid out, put `#` before each of its lines, since a grid whose title is gone joins the title above it.
+**The top** gives the year, each parent's initial and name, and the kinds of grid from the highest priority to the lowest. The kinds are your own words, and `=` makes two equal, as in `birthday = holiday > regular`. A line that begins with `#` is a comment. To leave a grid out, put `#` before its title and each of its lines.
 
-**A title**, `[kind] Name`, has one or more grids under it. A grid is one of these lines, then the seven weekdays starting from any of them, then a row for each week:
+**A title**, `[kind] Name`, goes above each grid, and a grid without its own is a mistake. Titles may repeat, so a break that crosses months gives the same title twice. A grid is one of these lines, then the seven weekdays starting from any of them, then a row for each week:
 - `month November 2027` needs every week of that month, and the first row holds the 1st.
 - `repeat 2 weeks starting 2026-12-28` is a rotating pattern, and the date is that of its first cell. It runs from then on. To limit it, add `from 2027-01-01`, `through 2027-08-19` or both, in that order. Both of those nights are included.
 
@@ -56,6 +56,7 @@ Each proof is about one step, and holds for every input to it on which it doesn'
 
 **Reading.** Proved:
 - A kind's rank is its place in the priority line, kinds joined by `=` are equal, and each grid has the rank of the kind in its title. The parents' initials differ.
+- Each grid that's counted has the kind and name of its own title, with only blank lines and comments between the two.
 - A heading is accepted only if it names the seven weekdays in order. A lined-up row is accepted exactly when it has no tab and each word has one weekday to itself, and the word goes to that weekday alone. In a divided row, each field goes to the weekday in the same place. No word or field is dropped.
 - Each row is the next week, and each cell has the number and the parent that its text gives.
 - The dates after `starting`, `from` and `through` are read as a pattern's first cell, first night and last night.

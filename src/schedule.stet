@@ -57,8 +57,12 @@ pub fn Schedule.read(file: Str) -> Schedule {
   var at = next_where(lines, 0, is_title), entries = List<Entry>()
   preamble = Preamble.read(lines[..at])
   while at < lines.size {
+    invariant if at < lines.size { is_title(lines[at]) }
+    invariant every entry in entries { has_own_title(entry, lines, preamble) }
+
     end = next_where(lines, at + 1, is_title)
-    entries.append(read_section(lines[at], lines[at + 1..end], preamble))
+    entries.push(read_section(lines[at], lines[at + 1..end], preamble))
+    prove is_headed_by(entries[entries.size - 1], lines[at], lines[at + 1..], preamble)
     at = end
   }
 
@@ -74,26 +78,30 @@ fn is_title(line: Line) -> Bool { unicode.trim(line.text).starts_with("[") }
 
 fn begins_grid(line: Line) -> Bool { line.keyword()[..] is "month" | "repeat" }
 
-fn read_section(title_line: Line, body: [Line], preamble: Preamble) -> List<Entry> {
+// Reads a title and the one grid under it.
+fn read_section(title_line: Line, body: [Line], preamble: Preamble) -> Entry {
   claim if succeeds {
-    every entry in result { is_ranked(entry, preamble) }
+    is_ranked(result, preamble) and is_headed_by(result, title_line, body, preamble)
   }
 
   title = read_title(title_line, preamble)
-  var entries = List<Entry>(), at = next_where(body, 0, line => not line.is_blank())
-  while at < body.size {
-    if not begins_grid(body[at]) {
-      fail body[at].mistake("expected a grid to begin here, with a month or repeat line")
-    }
+  at = next_where(body, 0, line => not line.is_blank())
+  if at == body.size { fail title_line.mistake("this title has no grid under it") }
+  if not begins_grid(body[at]) { fail not_a_grid(body[at]) }
 
-    // Skipping a blank line would move the rows below it up by a week, so it ends the grid.
-    end = next_where(body, at + 1, line => line.is_blank() or begins_grid(line))
-    entries.push(read_entry(body[at], body[at + 1..end], title, preamble))
-    at = next_where(body, end, line => not line.is_blank())
+  // Skipping a blank line would move the rows below it up by a week, so it ends the grid.
+  end = next_where(body, at + 1, line => line.is_blank() or begins_grid(line))
+  entry = read_entry(body[at], body[at + 1..end], title, preamble)
+  if body[end..].first_where(line => not line.is_blank()) is some(extra) {
+    if not begins_grid(extra) { fail not_a_grid(extra) }
+    fail extra.mistake("this grid needs its own title above it, as in \"[holiday] Thanksgiving\"")
   }
 
-  if entries.is_empty() { fail title_line.mistake("this title has no grid under it") }
-  entries
+  entry
+}
+
+fn not_a_grid(line: Line) -> source.Mistake {
+  line.mistake("expected a grid to begin here, with a month or repeat line")
 }
 
 fn read_title(line: Line, preamble: Preamble) -> Title {

@@ -27,7 +27,7 @@ fn marks_of(entry: Entry) -> Text {
     .join("")
 }
 
-test "a title can have several grids, with numbered, marked and empty cells" {
+test "a title can be repeated, and cells can be numbered, marked or empty" {
   body = """
     [Holiday] Ski   trip
     month feb 2027
@@ -37,6 +37,7 @@ test "a title can have several grids, with numbered, marked and empty cells" {
     .
     15É
     .
+    [Holiday] Ski trip
     repeat 1 week starting 2027-01-25 from 2027-02-02 through 2027-02-09
     Mo | Tu   | We | Th | Fr | Sa | Su
     M  | 26 É |    |    |    |    | M
@@ -44,8 +45,10 @@ test "a title can have several grids, with numbered, marked and empty cells" {
   file = top + body
   schedule = Schedule.read(each(file, "\u{feff}" + file.replace("\n", "\r\n")))
   expect schedule.entries.map(marks_of) == ["..MM...É.......É", "..É....MMÉ......"]
-  expect schedule.entries.map(entry => entry.line) == [6, 13]
-  expect schedule.entries[1].title == Title { kind: "Holiday", name: "Ski trip", rank: 0 }
+  expect schedule.entries.map(entry => entry.line) == [6, 14]
+  for entry in schedule.entries {
+    expect entry.title == Title { kind: "Holiday", name: "Ski trip", rank: 0 }
+  }
 }
 
 fn marks_of_repeat(limits: Str) -> Text {
@@ -72,6 +75,7 @@ test mistake_in {
   "[holiday] Easter\nmonth March\n{week}"      => `6: expected a month, as in "month March 2027"`
   february + "M\n\nM\nM\n"                     => "6: this grid needs 4 rows, one for each week, but has 1 (put a dot in a week that has no marks)"
   february + ".\n.\n.\n.\n\nM"                 => "13: expected a grid to begin here, with a month or repeat line"
+  february + ".\n.\n.\n.\n\nmonth April 2027"  => `13: this grid needs its own title above it, as in "[holiday] Thanksgiving"`
   february + "X"                               => `8: can't read "X": a cell has a day number, M or É, both, or a dot`
   february + "MÉ"                              => `8: can't read "MÉ": a cell has a day number, M or É, both, or a dot`
   february + "001"                             => `8: can't read "001": a cell has a day number, M or É, both, or a dot`
