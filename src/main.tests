@@ -156,3 +156,18 @@ test "a grid that has lost its title isn't counted under the one above" with sce
       }
   })
 }
+
+test "a dated mark that's past a pattern's last night isn't ignored" with scenarios {
+  with_tool(() => {
+    christmas = """
+      [holiday] Christmas
+      repeat 1 weeks starting 2027-12-20 through 2027-12-24
+      Mon Tue Wed Thu Fri Sat Sun
+      20  21  22  23D 24D 25D 26
+      """
+    expect run_command("", input: family + christmas) == CommandResult {
+      exit_code: 2,
+      stderr: "nights: standard input, line 48: 25D never counts, since this pattern only runs from 2027-12-20 through 2027-12-24\n",
+    }
+  })
+}
