@@ -32,6 +32,17 @@ spec fn weekdays_match(drawing: Drawing, start: Int) -> Bool {
   }
 }
 
+// Each cell that has both a number and an initial gives at least one night to that parent.
+spec fn dated_marks_count(cells: [Cell], grid: Grid) -> Bool {
+  every at, cell in cells {
+    if cell.number is not none and cell.mark is not none {
+      any day: DayNumber {
+        (day - grid.start).floor_mod(cells.size) == at and grid.mark_on(day) == cell.mark
+      }
+    }
+  }
+}
+
 pub fn month_grid(drawing: Drawing, month: YearMonth, rank: Rank) -> Grid {
   require month.year >= 1
 
@@ -65,6 +76,7 @@ pub fn month_grid(drawing: Drawing, month: YearMonth, rank: Rank) -> Grid {
   }
 
   claim if succeeds { result.last_night < result.start + drawing.cells.size }
+  claim if succeeds { dated_marks_count(drawing.cells, result) }
 
   first_day = month.first_day()
   days = time.days_in_month(month.year, month.month)
@@ -102,6 +114,8 @@ pub fn rotating_grid(drawing: Drawing, rotation: Rotation, rank: Rank) -> Grid {
       and result.last_night == rotation.last_night.day_number()
       and result.rank == rank
   }
+
+  claim if succeeds { dated_marks_count(drawing.cells, result) }
 
   start = rotation.start
   if start.weekday() != drawing.first_column {
