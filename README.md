@@ -44,7 +44,7 @@ Sun Mon Tue Wed Thu Fri Sat
 - `month November 2027` needs every week of that month, and the first row holds the 1st.
 - `repeat 2 weeks starting 2026-12-28` is a rotating pattern, and the date is that of its first cell. It runs from then on. To limit it, add `from 2027-01-01`, `through 2027-08-19` or both, in that order. Both of those nights are included.
 
-**A cell** has the initial of the parent with whom the children sleep that night (`D`), a day number (`24`), both (`24D`), or neither (blank, `.` or `-`). Its position gives its date, and a number is only checked against that. In a pattern, numbers are those of the first cycle. A blank line ends a grid, so put a dot in a week that has nothing else.
+**A cell** has the initial of the parent with whom the children sleep that night (`D`), a day number (`24`), both (`24D`), or neither (blank, `.` or `-`). Its position gives its date, and a number is only checked against that. In a pattern, numbers are those of the first cycle, and a cell that has both is a mistake if `from` and `through` cut it off in every cycle. A bare initial that's cut off is ignored. A blank line ends a grid, so put a dot in a week that has nothing else.
 
 Line each cell up under its weekday with spaces, in a fixed-width font. Or divide the heading and every row with `|`, or with tabs as a spreadsheet does.
 
@@ -64,8 +64,9 @@ Each proof is about one step, and holds for every input to it on which it doesn'
 Only tested: reading the whole file, and splitting it into lines, titles, grids, words and fields so that none is lost; pairing each initial with its parent's name; measuring the columns that a word takes up; ignoring case in a kind; reading the year, a month's name and the number of weeks; handing what was read to the step that dates it; and, apart from a lined-up row, that correct text is accepted.
 
 **Dating and counting.** Proved:
-- A grid's cells are accepted exactly when there's a row for each week, each printed number is that of its cell's date, a pattern starts under its first weekday, and a month has no mark outside it.
-- Each cell's date then falls on its column's weekday, and its mark counts for that date while the grid is in force. A pattern's marks return after each whole cycle, and it marks nothing outside its first and last nights.
+- A grid's cells are accepted exactly when there's a row for each week, each printed number is that of its cell's date, a pattern starts under its first weekday and has no numbered mark that's cut off in every cycle, and a month has no mark outside it.
+- A cell with a day number and an initial then marks at least one night for that parent, though it may be in another year or under a higher grid.
+- Each cell's date falls on its column's weekday, and its mark counts for that date while the grid is in force. A pattern's marks return after each whole cycle, and it marks nothing outside its first and last nights.
 - The year has each of its 365 or 366 nights once. Each is counted for one parent or as unresolved, and the counts add up.
 - A parent gets a night exactly when a grid names them and outranks every grid that names the other. So a tie at the top goes to neither, and reordering or repeating grids changes nothing.
 - The grids that are found for a night are exactly the highest that mark it, so both sides of a conflict are among them.

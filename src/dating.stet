@@ -1,6 +1,7 @@
 // Dates each cell of a grid from its position, and checks the day numbers that are printed in it.
 import time { Date, DayNumber, YearMonth }
 import ./grids { Grid, Parent, Rank }
+import ./preamble { Preamble }
 import ./source { Mistake }
 import ./weekdays { Weekday, column_of, weekday_at, weekday_name }
 
@@ -101,12 +102,24 @@ pub fn month_grid(drawing: Drawing, month: YearMonth, rank: Rank) -> Grid {
   }
 }
 
-pub fn rotating_grid(drawing: Drawing, rotation: Rotation, rank: Rank) -> Grid {
+// Each cell that has both a number and an initial comes round between the first and last nights.
+spec fn dated_marks_are_reached(cells: [Cell], rotation: Rotation) -> Bool {
+  every at, cell in cells {
+    if cell.number is not none and cell.mark is not none {
+      any day in rotation.first_night.day_number()..=rotation.last_night.day_number() {
+        (day - rotation.start.day_number()).floor_mod(cells.size) == at
+      }
+    }
+  }
+}
+
+pub fn rotating_grid(drawing: Drawing, rotation: Rotation, rank: Rank, preamble: Preamble) -> Grid {
   spec start_day = rotation.start.day_number()
   claim succeeds
     == (drawing.cells.size == rotation.weeks * 7
       and weekdays_match(drawing, start_day)
-      and numbers_match(drawing.cells, start_day))
+      and numbers_match(drawing.cells, start_day)
+      and dated_marks_are_reached(drawing.cells, rotation))
   claim if succeeds {
     result.start == start_day
       and result.marks == drawing.cells.map(cell => cell.mark)
@@ -129,6 +142,7 @@ pub fn rotating_grid(drawing: Drawing, rotation: Rotation, rank: Rank) -> Grid {
 
   check_rows(drawing, rotation.weeks)
   check_numbers(drawing, start)
+  check_dated_marks(drawing, rotation, preamble)
   Grid {
     rank,
     start: start.day_number(),
@@ -166,4 +180,33 @@ fn check_numbers(drawing: Drawing, start: Date) {
       }
     }
   }
+}
+
+// A bare initial may be cut off, since a pattern is often drawn whole and used in part.
+fn check_dated_marks(drawing: Drawing, rotation: Rotation, preamble: Preamble) {
+  claim succeeds == dated_marks_are_reached(drawing.cells, rotation)
+
+  for at, cell in drawing.cells {
+    (some(number), some(parent)) = (cell.number, cell.mark) else continue
+    if not rotation.reaches(at, drawing.cells.size) {
+      nights = "from {rotation.first_night} through {rotation.last_night}"
+      fail Mistake {
+        line: cell.line,
+        message: "{number}{preamble.person(parent).initial} never counts, since this pattern only runs {nights}",
+      }
+    }
+  }
+}
+
+// Whether the cell at this position is in force in any cycle.
+fn Rotation.reaches(self, position: Size, cell_count: Size) -> Bool {
+  require position < cell_count
+  claim result == any day in @first_night.day_number()..=@last_night.day_number() {
+    (day - @start.day_number()).floor_mod(cell_count) == position
+  }
+
+  first = @first_night.day_number()
+  wait = (@start.day_number() + position - first).floor_mod(cell_count)
+  prove (first + wait - @start.day_number()).floor_mod(cell_count) == position
+  first + wait <= @last_night.day_number()
 }

@@ -1,3 +1,5 @@
+import ./preamble { Person }
+
 const november = YearMonth { year: 2027, month: 11 }  // It begins on a Monday.
 
 // An empty grid on line 1, with one cell filled in. Its rows begin on line 3.
@@ -11,6 +13,15 @@ fn drawing_with(first_column: Weekday, rows: Int, position: Int, number: Int?) -
   })
 
   Drawing { line: 1, first_column, cells }
+}
+
+fn parents() -> Preamble {
+  Preamble {
+    year: 2027,
+    first: Person { initial: "M", name: "Maria" },
+    second: Person { initial: "D", name: "David" },
+    ranks: Map(),
+  }
 }
 
 fn two_weeks_from(day: time.Day) -> Rotation {
@@ -67,14 +78,14 @@ test "the first and last months there are can be drawn" {
 }
 
 test "a rotation starts under its first column, and its numbers are those of its first cycle" {
-  grid = rotating_grid(drawing_with(1, 2, 8, 12), two_weeks_from(4), 0)
+  grid = rotating_grid(drawing_with(1, 2, 8, 12), two_weeks_from(4), 0, parents())
   expect grid.mark_on(Date { year: 2027, month: 1, day: 26 }.day_number()) == :first
-  expect rotating_grid(drawing_with(1, 2, 8, 26), two_weeks_from(4), 0) fails Mistake {
+  expect rotating_grid(drawing_with(1, 2, 8, 26), two_weeks_from(4), 0, parents()) fails Mistake {
     line: 4,
     ..,
   }
 
-  expect rotating_grid(drawing_with(1, 2, 8, none), two_weeks_from(3), 0) fails Mistake {
+  expect rotating_grid(drawing_with(1, 2, 8, none), two_weeks_from(3), 0, parents()) fails Mistake {
     line: 1,
     message: "2027-01-03 is a Sunday, but the first cell is under Monday",
   }

@@ -148,8 +148,16 @@ pub fn write_schedule(almanac: Almanac, priority: Priority, drafts: [Draft]) -> 
   (text, line_numbers)
 }
 
-// The cell at the position `misnumbered` gets the number of the day after it.
-pub fn Draft.text(self, almanac: Almanac, misnumbered: Int? = none) -> Text {
+// The cell at this position has an initial, and the grid is never in force on one of its days.
+pub fn Draft.is_cut_off(self, place: Placement, at: Int) -> Bool {
+  var day = place.start + at
+  while day < place.first { day += place.cell_count }
+  @shape is :rotation(..) and @motif[at % @motif.size] != :blank and day > place.last
+}
+
+// The cell at the position `misnumbered` gets the number of the day after it. An initial that's cut
+// off has no number, unless it's at the position `dated`.
+pub fn Draft.text(self, almanac: Almanac, misnumbered: Int? = none, dated: Int? = none) -> Text {
   place = @placement(almanac)
   var text = match @shape {
     :month(_) => "month {almanac.month_title(place.first)}\n"
@@ -163,7 +171,8 @@ pub fn Draft.text(self, almanac: Almanac, misnumbered: Int? = none) -> Text {
   var cells: List<Text> = List.filled_by(7, at => copy short_names[(@column + at) % 7])
   for at in 0..place.cell_count {
     day = place.start + at
-    var cell = if @is_numbered { "{almanac.days[day].day}" } else { "" }
+    has_number = dated == at or (@is_numbered and not @is_cut_off(place, at))
+    var cell = if has_number { "{almanac.days[day].day}" } else { "" }
     if misnumbered == at { cell = "{almanac.days[day + 1].day}" }
     if @shape is :rotation(..) or place.first <= day <= place.last {
       cell.add(@motif[at % @motif.size].initial)

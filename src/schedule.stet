@@ -128,7 +128,7 @@ fn read_entry(opening: Line, body: [Line], title: Title, preamble: Preamble) -> 
   grid = if opening.keyword() == "month" {
     dating.month_grid(drawing, read_month(opening), title.rank)
   } else {
-    dating.rotating_grid(drawing, read_rotation(opening), title.rank)
+    dating.rotating_grid(drawing, read_rotation(opening), title.rank, preamble)
   }
 
   Entry { title, line: opening.number, first_column: drawing.first_column, grid }

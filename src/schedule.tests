@@ -92,6 +92,45 @@ test mistake_in_repeat {
   "1 week starting 2027-01-04 through 2027-01-03" => "6: the last night, 2027-01-03, is before the first, 2027-01-04"
 }
 
+fn mistake_in_limits(limits: Str, row: Str) -> Text {
+  mistake_in("[regular] Weeks\nrepeat 1 week starting 2027-07-05 {limits}\nM|T|W|T|F|S|S\n{row}")
+}
+
+test mistake_in_limits {
+  "through 2027-07-06", "5M|6M|M|8|9.||"                    => "no mistake"
+  "through 2027-07-06", "5M|6M|07 É||||"                    => "8: 7É never counts, since this pattern only runs from 2027-07-05 through 2027-07-06"
+  "from 2027-07-07 through 2027-07-12", "5M|M|7|8|9|10|11"  => "no mistake"
+  "from 2027-07-07 through 2027-07-12", "5M|6M|7|8|9|10|11" => "8: 6M never counts, since this pattern only runs from 2027-07-07 through 2027-07-12"
+  "from 2030-01-07 through 2030-01-07", "5M||||||"          => "no mistake"
+  "from 2030-01-08", "5M||||||"                             => "no mistake"
+  "from 9999-12-28", "5M||||||"                             => "8: 5M never counts, since this pattern only runs from 9999-12-28 through 9999-12-31"
+}
+
+test "a dated mark is a mistake just when it's cut off in every cycle" {
+  almanac = Almanac(2027)
+  draft = Draft {
+    kind: :regular,
+    name: :winter,
+    shape: :rotation(2, 8, each(0, 1, 13, 14, 20), each(1, 7, 13, 14)),
+    column: 3,
+    style: :spaces,
+    is_numbered: false,
+    motif: [:maria, :david, :blank],
+  }
+
+  place = draft.placement(almanac)
+  for at in 0..place.cell_count {
+    text = draft.text(almanac, dated: at).replace("D", "É")
+    found = mistake_in("{draft.title()}\n{text}")
+    if draft.is_cut_off(place, at) {
+      cell = "{almanac.days[place.start + at].day}{["M", "É"][at % 3]}"
+      expect found.starts_with("{8 + at / 7}: {cell} never counts")
+    } else {
+      expect found == "no mistake"
+    }
+  }
+}
+
 test "a repeat line has a fixed form" {
   words = each(
     "",
