@@ -171,3 +171,17 @@ test "a dated mark that's past a pattern's last night isn't ignored" with scenar
     }
   })
 }
+
+test "each grid that's left out of the year gets a warning, in the file's order" with scenarios {
+  with_tool(() => {
+    result = run_command("family.txt --year 2028")
+    expect result.exit_code == 0
+    expect result.stderr == """
+      nights: warning: [break] Spring break (line 14) marks no night of 2028
+      nights: warning: [break] Summer (line 23) marks no night of 2028
+      nights: warning: [holiday] Easter (line 29) marks no night of 2028
+      nights: warning: [holiday] Thanksgiving (line 38) marks no night of 2028
+
+      """
+  })
+}
