@@ -134,6 +134,16 @@ pub fn Draft.placement(self, almanac: Almanac) -> Placement {
   }
 }
 
+pub fn Draft.marks_the_year(self, almanac: Almanac) -> Bool {
+  place = @placement(almanac)
+  for day in place.first..=place.last {
+    mark = @motif[(day - place.start) % place.cell_count % @motif.size]
+    if mark != :blank and almanac.days[day].year == almanac.year { return true }
+  }
+
+  false
+}
+
 pub fn Draft.title(self) -> Text { "[{@kind.name}] {@name.name}" }
 
 // Writes out a schedule, and gives the number of the line on which each of its grids begins.

@@ -1,5 +1,6 @@
 // These tests run the real main on a simulated machine.
 import server/scenarios { CommandResult, run_command, start_command }
+import ./drafts { Almanac, Drafts, ModelYear, Priority, write_schedule }
 
 const family: Str = embed "../examples/family.txt"
 
@@ -183,5 +184,35 @@ test "each grid that's left out of the year gets a warning, in the file's order"
       nights: warning: [holiday] Thanksgiving (line 38) marks no night of 2028
 
       """
+  })
+}
+
+test "the warnings are for just the grids that mark no night of the year" (
+  year: ModelYear,
+  priority: Priority,
+  drafts: Drafts,
+) with scenarios {
+  set_time_limit(120s)
+  almanac = Almanac(year)
+  (file, line_numbers) = write_schedule(almanac, priority, drafts)
+  var expected = List<Text>()
+  for at, draft in drafts {
+    if draft.marks_the_year(almanac) { continue }
+    expected.push(
+      "nights: warning: {draft.title()} (line {line_numbers[at]}) marks no night of {year}"
+    )
+  }
+
+  with_tool(() => {
+    result = run_command("--year {year.zero_pad(4)}", input: file)
+    var lines: List<Text> = result.stderr.lines().map(line => copy line)
+    if result.stdout.contains("\nUnresolved nights: 0\n") {
+      expect result.exit_code == 0
+    } else {
+      expect result.exit_code == 1
+      expect lines.pop() is some(last) and last.ends_with(" unresolved")
+    }
+
+    expect lines == expected
   })
 }
