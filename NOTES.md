@@ -5,7 +5,6 @@
 - **Does a conflict matter when a higher grid covers that night?** We say no: the higher grid decides, and the night isn't unresolved.
 - **Can siblings have different schedules?** We say that a file is one schedule, for two parents. Siblings who differ each get a file.
 - **Is the year always January to December?** We say yes. A night belongs to the date of its evening, so New Year's Eve counts in the old year.
-- **Should a grid that marks no night of the year be more than a note?** We only flag it in the last table. So `--year 2028` on a 2027 schedule counts no month grids and can exit with 0, as can a holiday whose year is mistyped. It could warn on standard error too.
 - **Should `--year` need four digits, as the file does?** It takes any year from 1 to 9999, so `--year 27` counts the year 27, where a schedule for 2027 leaves every night unresolved.
 - **Should invisible characters be ignored?** We refuse a zero-width space or a byte-order mark in a row, before a title or on an empty line, as when two Notepad files are joined. The message names the line, but that line looks right.
 - **May an initial be Hebrew or Arabic?** It may, and cells count in the order they were typed. An editor that shows such a row from right to left puts them under other weekdays, and only day numbers would catch that. Such initials could be refused.
@@ -24,7 +23,8 @@
 - A pattern marks nothing before its first cell, and a `from` date earlier than that is an error. With no `through`, its last night is 9999-12-31.
 - A month's grid may show the day numbers of the months beside it, which are checked, but an initial there is an error. A break that crosses months needs a grid for each.
 - A cell that's between two weekdays, under two, or beside another under the same one is an error, and is never given to the nearest.
-- Grids for other years are checked like the rest. One that marks no night of the counted year is flagged in the last table, and isn't an error.
+- Grids for other years are checked like the rest. One that marks no night of the counted year is flagged in the last table as well as by its warning. A grid whose nights are all overridden gets neither.
+- Warnings come before the line that counts the unresolved nights, and there are none if the report couldn't be written.
 - January 1 is a handover if its night differs from December 31 before it, unless no grid marks that earlier night.
 - An initial is one letter, and cells must match its case. The parents' initials and names must differ by more than case. Keywords, kinds, months and weekdays are in any case.
 - A grid's night counts as overridden when a higher grid marks it, even for the same parent.

@@ -12,6 +12,10 @@ With no file, it reads standard input. It exits with:
 - 2 if the schedule can't be read or has a mistake. It reports the first one that it finds, and counts nothing.
 - 3 if the report couldn't be written, or 141 if it was piped to a program that stopped reading.
 
+After the report, each grid that marks no night of the counted year gets a warning on standard error, which doesn't change the exit code:
+
+    nights: warning: [holiday] Easter (line 29) marks no night of 2028
+
 ## Writing a schedule
 
 A schedule is a UTF-8 text file, with Windows or Unix line endings. [examples/family.txt](examples/family.txt) is a fuller one than this:
@@ -77,4 +81,4 @@ Only tested: reading the whole file, and splitting it into lines, titles, grids,
 - A schedule that's refused exits with 2 and prints no report. For any other, the exit code is 3 if writing the report fails, and otherwise 0 or 1 as described above. A closed pipe is the exception, since it ends the program at once with 141.
 - Once the command line is accepted, the exit code is 0 or 1 only if a report was written.
 
-Only tested: turning those results into text, and working out the monthly rows, the shares, the count of settled handovers and the Marked and Overridden columns. Every line of the report is compared with an independent model, on generated schedules for the years 2 to 9998 with any order of priority.
+Only tested: turning those results into text, and working out the monthly rows, the shares, the count of settled handovers, the Marked and Overridden columns and the warnings. Every line of the report, and every warning, is compared with an independent model, on generated schedules for the years 2 to 9998 with any order of priority.

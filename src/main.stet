@@ -74,6 +74,8 @@ fn main() -> u8 {
     return complain(exit_lost_output, "the output is incomplete: {e}")
   }
 
+  for warning in report.warnings() { Log.line("nights: warning: {system.unquoted_line(warning)}") }
+
   unresolved = report.unresolved_count()
   if unresolved == 0 { return 0 }
   complain(exit_unresolved, "{unresolved.with_noun("night is", "nights are")} unresolved")

@@ -187,6 +187,15 @@ test "each grid that's left out of the year gets a warning, in the file's order"
   })
 }
 
+test "a warning has its whole title, and no control characters" with scenarios {
+  with_tool(() => {
+    long = "x".repeat(2000)
+    mistyped = birthday.replace("2027", "2021").replace("David's", "{long}\u{1b}[2J")
+    expect run_command("", input: family + mistyped).stderr
+      == "nights: warning: [holiday] {long}\u{fffd}[2J birthday (line 46) marks no night of 2027\n"
+  })
+}
+
 test "the warnings are for just the grids that mark no night of the year" (
   year: ModelYear,
   priority: Priority,

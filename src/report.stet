@@ -132,9 +132,9 @@ fn Report.grid_summary(self) -> Text {
   var rows: List<List<Text>> = [["Grids by priority", "Line", "Marked", "Overridden"]]
   for at in List.filled_by(@layers.size, at => at).sorted_by(at => @layers[at].rank) {
     entry = @schedule.entries[at]
-    marked = @nights.count(night => entry.grid.mark_on(night.date.day_number()) is not none)
+    marked = @marked_count(entry.grid)
     var row: List<Text> = [
-      "[{entry.title.kind}] {entry.title.name}",
+      entry.title.heading(),
       "{entry.line}",
       "{marked}",
       "{marked - on_top[at]}",
@@ -144,6 +144,22 @@ fn Report.grid_summary(self) -> Text {
   }
 
   unicode.format_table(rows, [:left, :right, :right, :right])
+}
+
+// One for each grid that's left out of the year, in the file's order.
+pub fn Report.warnings(self) -> List<Text> {
+  var warnings = List<Text>()
+  for entry in @schedule.entries {
+    if @marked_count(entry.grid) == 0 {
+      warnings.push("{entry.title.heading()} (line {entry.line}) marks no night of {@year}")
+    }
+  }
+
+  warnings
+}
+
+fn Report.marked_count(self, grid: Grid) -> Size {
+  @nights.count(night => grid.mark_on(night.date.day_number()) is not none)
 }
 
 fn Report.name_of(self, side: Parent?) -> Text {

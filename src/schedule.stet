@@ -16,6 +16,8 @@ pub data Entry { title: Title, line: Int, first_column: Weekday, grid: Grid }
 
 pub data Title { kind: Text, name: Text, rank: Rank }
 
+pub fn Title.heading(self) -> Text { "[{@kind}] {@name}" }
+
 // The grid has the rank that the priority line gives to the kind in its title.
 spec fn is_ranked(entry: Entry, preamble: Preamble) -> Bool {
   preamble.ranks.get(unicode.name_key(entry.title.kind)) == entry.grid.rank

@@ -21,6 +21,12 @@ test "$code" = 1
 grep -Eq '^Total +313 +0 +52 +365$' out
 test "$(grep -c 'says David' out)" = 52
 
+# None of them has begun by 2025, and each gets its warning.
+code=0
+"$PROGRAM" many.txt --year 2025 > out 2> err || code=$?
+test "$code" = 1
+test "$(grep -c 'marks no night of 2025$' err)" = 2000
+
 # One rotation alternates weeks from the year 1 until after the year 9999.
 awk -v top="$top" 'BEGIN {
   print top "\n[regular] Long\nrepeat 522000 weeks starting 0001-01-01\nM T W T F S S"

@@ -26,12 +26,18 @@ expect_text out 'Unresolved nights: 0'
 expect_exit 1 "$PROGRAM" family.txt --year 2026
 expect_text err '361 nights are unresolved'
 
+# Warnings come after the report, and losing them doesn't change the exit code.
+"$PROGRAM" family.txt --year 2028 > both 2>&1
+test "$(tail -n 4 both | grep -c '^nights: warning: ')" = 4
+"$PROGRAM" family.txt --year 2028 > out 2>&-
+
 # A report that couldn't be written exits with 3, whether or not it has unresolved nights.
 without_stdout() { "$@" >&-; }
 onto_full_disk() { "$@" > /dev/full; }
 for year in 2026 2027; do
   expect_exit 3 without_stdout "$PROGRAM" family.txt --year "$year"
   expect_text err 'the output is incomplete'
+  test "$(grep -c warning err)" = 0
   if [ -c /dev/full ]; then
     expect_exit 3 onto_full_disk "$PROGRAM" family.txt --year "$year"
     expect_text err 'the disk is full'
