@@ -225,3 +225,12 @@ test "the warnings are for just the grids that mark no night of the year" (
     expect lines == expected
   })
 }
+
+const needs_four_digits = "nights: --year needs four digits, from 0001 to 9999 (see --help)\n"
+
+test "--year 27 doesn't count the year 27" with scenarios {
+  with_tool(() => {
+    expect run_command("family.txt --year 27")
+      == CommandResult { exit_code: 2, stderr: needs_four_digits }
+  })
+}
