@@ -5,7 +5,6 @@
 - **Does a conflict matter when a higher grid covers that night?** We say no: the higher grid decides, and the night isn't unresolved.
 - **Can siblings have different schedules?** We say that a file is one schedule, for two parents. Siblings who differ each get a file.
 - **Is the year always January to December?** We say yes. A night belongs to the date of its evening, so New Year's Eve counts in the old year.
-- **Should `--year` need four digits, as the file does?** It takes any year from 1 to 9999, so `--year 27` counts the year 27, where a schedule for 2027 leaves every night unresolved.
 - **Should invisible characters be ignored?** We refuse a zero-width space or a byte-order mark in a row, before a title or on an empty line, as when two Notepad files are joined. The message names the line, but that line looks right.
 - **May an initial be Hebrew or Arabic?** It may, and cells count in the order they were typed. An editor that shows such a row from right to left puts them under other weekdays, and only day numbers would catch that. Such initials could be refused.
 - **Should a closed pipe exit with 3, like other lost output?** It exits quietly with 141, as most commands do.

@@ -6,10 +6,10 @@
     tmp/nights examples/family.txt
     tmp/nights examples/family.txt --year 2028
 
-With no file, it reads standard input. It exits with:
+With no file, it reads standard input. `--year` takes exactly four digits, from 0001 to 9999. It exits with:
 - 0 if every night has a parent.
 - 1 if some nights are unresolved. The whole report is still printed.
-- 2 if the schedule can't be read or has a mistake. It reports the first one that it finds, and counts nothing.
+- 2 if the command line is wrong, or the schedule can't be read or has a mistake. It reports the first one that it finds, and counts nothing.
 - 3 if the report couldn't be written, or 141 if it was piped to a program that stopped reading.
 
 After the report, each grid that marks no night of the counted year gets a warning on standard error, which doesn't change the exit code:
@@ -65,7 +65,7 @@ Each proof is about one step, and holds for every input to it on which it doesn'
 - Each row is the next week, and each cell has the number and the parent that its text gives.
 - The dates after `starting`, `from` and `through` are read as a pattern's first cell, first night and last night.
 
-Only tested: reading the whole file, and splitting it into lines, titles, grids, words and fields so that none is lost; pairing each initial with its parent's name; measuring the columns that a word takes up; ignoring case in a kind; reading the year, a month's name and the number of weeks; handing what was read to the step that dates it; and, apart from a lined-up row, that correct text is accepted.
+Only tested: reading the whole file, and splitting it into lines, titles, grids, words and fields so that none is lost; pairing each initial with its parent's name; measuring the columns that a word takes up; ignoring case in a kind; reading the year in the file or after `--year`, a month's name and the number of weeks; handing what was read to the step that dates it; and, apart from a lined-up row, that correct text is accepted.
 
 **Dating and counting.** Proved:
 - A grid's cells are accepted exactly when there's a row for each week, each printed number is that of its cell's date, a pattern starts under its first weekday and has no numbered mark that's cut off in every cycle, and a month has no mark outside it.

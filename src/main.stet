@@ -2,6 +2,7 @@
 import cli
 import io
 import system
+import ./preamble { parse_year }
 import ./report { Report }
 import ./schedule { Schedule }
 import ./tally { Year }
@@ -14,10 +15,28 @@ const exit_lost_output: u8 = 3
 // input. Exits with 1 if any night is unresolved, and with 2 if the schedule has a mistake.
 data Options {
   file: cli.File?,
-  year: Year?,  // count this year in place of the schedule's own
+  year: FourDigitYear?,  // count this year in place of the schedule's own (0001 to 9999)
 }
 
 Options is cli.Cli { file as "FILE", year as "--year YEAR" }
+
+// A year on the command line is written as it is in the file.
+data FourDigitYear { number: Year }
+
+FourDigitYear is Shown {
+  fn text(self) -> Text { @number.zero_pad(4) }
+}
+
+FourDigitYear is FromText {
+  fn read(text: Str) -> FourDigitYear? { FourDigitYear { number: try parse_year(text) } }
+}
+
+// Whatever is wrong with the year, even that it's missing, the message says what's needed.
+fn reworded(take e: cli.Error) -> cli.Error {
+  is_bad_value = e.reason is :invalid | :missing_value | :value_starts_with_dash
+  if not (is_bad_value and e.name.unquoted() == "--year") { return e }
+  cli.invalid("nights", "--year needs four digits, from 0001 to 9999")
+}
 
 fn complain(exit_code: u8, message: Str) -> u8 {
   io.report(exit_code, "nights: {system.unquoted_line(message)}")
@@ -38,7 +57,7 @@ fn main() -> u8 {
     last Schedule.read returned schedule
       and identical(counted, schedule)
       and any cli.read<Options>(_, _, _, _, _) returned options {
-        year == (options.year else schedule.preamble.year)
+        year == (options.year?.number else schedule.preamble.year)
       }
   }
 
@@ -57,7 +76,7 @@ fn main() -> u8 {
     print returned _ or cli.read<Options>(_, _, _, _, _) failed _
   }
 
-  options = cli.read<Options>("nights") catch e { return cli.report(e) }
+  options = cli.read<Options>("nights") catch e { return cli.report(reworded(e)) }
   name = options.file?.text() else "standard input"
   bytes = io.reader_or_stdin(options.file?.path()).read_all() catch e {
     return complain(exit_bad_input, e.unquoted())
@@ -69,7 +88,7 @@ fn main() -> u8 {
     return complain(exit_bad_input, "{place}: {mistake.message}")
   }
 
-  report = Report.new(schedule, options.year else schedule.preamble.year)
+  report = Report.new(schedule, options.year?.number else schedule.preamble.year)
   print(report.text()) catch e {
     return complain(exit_lost_output, "the output is incomplete: {e}")
   }

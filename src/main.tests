@@ -234,3 +234,34 @@ test "--year 27 doesn't count the year 27" with scenarios {
       == CommandResult { exit_code: 2, stderr: needs_four_digits }
   })
 }
+
+test "--year takes four digits and nothing else" with scenarios {
+  with_tool(() => {
+    year = each(
+      "",
+      "7",
+      "027",
+      "02027",
+      "0000",
+      "10000",
+      "+2027",
+      "+027",
+      "-027",
+      "-x",
+      "2_27",
+      "2O27",
+      "２０２７",
+      "٢٧",
+    )
+    expect run_command("family.txt --year{each(" ", "=")}{year}")
+      == CommandResult { exit_code: 2, stderr: needs_four_digits }
+  })
+}
+
+test "--year counts any year that has four digits" with scenarios {
+  with_tool(() => {
+    year = each(1, 27, 9999)
+    expect run_command("family.txt --year {year.zero_pad(4)}").stdout
+      .starts_with("Parenting calendar for {year}\n")
+  })
+}
