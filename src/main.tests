@@ -265,3 +265,14 @@ test "--year counts any year that has four digits" with scenarios {
       .starts_with("Parenting calendar for {year}\n")
   })
 }
+
+const retype = " (this line has an invisible character, so retype it)"
+
+test "a byte-order mark between two joined files is pointed out" with scenarios {
+  with_tool(() => {
+    expect run_command("", input: "\u{feff}{family}\n\u{feff}{birthday}") == CommandResult {
+      exit_code: 2,
+      stderr: "nights: standard input, line 46: expected a grid to begin here, with a month or repeat line{retype}\n",
+    }
+  })
+}
