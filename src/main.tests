@@ -276,3 +276,37 @@ test "a byte-order mark between two joined files is pointed out" with scenarios 
     }
   })
 }
+
+// Each of these is a mistake that's found by a different step of reading.
+table Slip      | right: Str       | wrong: Str     | line: Int {
+  hidden_break  | "A sample"       | "A\u{b}sample" | 1
+  short_year    | "year 2027"      | "year 27"      | 2
+  unknown_kind  | "[regular]"      | "[usual]"      | 7
+  wrong_weekday | "2026-12-28"     | "2026-12-29"   | 8
+  lost_title    | "[break] Summer" | "# Summer"     | 23
+  wrong_number  | "    27M"        | "27M"          | 34
+}
+
+test "a message speaks of an invisible character just when its line has one" (
+  slip: Slip,
+  is_on_slip: Bool,
+  line_choice: u8,
+  column_choice: u8,
+  is_zero_width_space: Bool,
+  is_from_notepad: Bool,
+) with scenarios {
+  set_time_limit(120s)
+  var lines: List<Text> = family.replace(slip.right, slip.wrong).lines().map(line => copy line)
+  at = if is_on_slip { slip.line - 1 } else { Int(line_choice) % lines.size }
+  column = Int(column_choice) % (lines[at].size + 1)
+  lines[at].insert(column, if is_zero_width_space { "\u{200b}" } else { "\u{feff}" })
+  file = if is_from_notepad { "\u{feff}" + lines.join("\r\n") } else { lines.join("\n") }
+  opens_the_file = at == 0 and column == 0 and not is_zero_width_space and not is_from_notepad
+
+  with_tool(() => {
+    result = run_command("", input: file)
+    names_its_line = result.stderr.starts_with("nights: standard input, line {at + 1}: ")
+    expect result.exit_code == 2 and result.stdout == ""
+    expect result.stderr.ends_with("{retype}\n") == (names_its_line and not opens_the_file)
+  })
+}
