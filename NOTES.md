@@ -5,7 +5,6 @@
 - **Does a conflict matter when a higher grid covers that night?** We say no: the higher grid decides, and the night isn't unresolved.
 - **Can siblings have different schedules?** We say that a file is one schedule, for two parents. Siblings who differ each get a file.
 - **Is the year always January to December?** We say yes. A night belongs to the date of its evening, so New Year's Eve counts in the old year.
-- **Should invisible characters be ignored?** We refuse a zero-width space or a byte-order mark in a row, before a title or on an empty line, as when two Notepad files are joined. The message names the line, but that line looks right.
 - **May an initial be Hebrew or Arabic?** It may, and cells count in the order they were typed. An editor that shows such a row from right to left puts them under other weekdays, and only day numbers would catch that. Such initials could be refused.
 - **Should a closed pipe exit with 3, like other lost output?** It exits quietly with 141, as most commands do.
 
@@ -30,4 +29,5 @@
 - Shares are of the whole year, unresolved nights included. Each is rounded to a tenth by itself, so they may not add up to exactly 100%.
 - The printed weeks begin on the same weekday as the schedule's first grid.
 - Only LF and CR LF end a line. Text after another kind of break, such as a lone CR or a word processor's soft break, is an error, even in a comment. A line may begin with a page break.
+- A zero-width space, or a byte-order mark that doesn't open the file, isn't a blank. It's refused in a row, before a title or on an otherwise empty line.
 - Control characters in a name or a title are never printed as they are.

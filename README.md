@@ -9,7 +9,7 @@
 With no file, it reads standard input. `--year` takes exactly four digits, from 0001 to 9999. It exits with:
 - 0 if every night has a parent.
 - 1 if some nights are unresolved. The whole report is still printed.
-- 2 if the command line is wrong, or the schedule can't be read or has a mistake. It reports the first one that it finds, and counts nothing.
+- 2 if the command line is wrong, or the schedule can't be read or has a mistake. It reports the first one that it finds, and counts nothing. If that line holds a byte-order mark or a zero-width space, the message says to retype it.
 - 3 if the report couldn't be written, or 141 if it was piped to a program that stopped reading.
 
 After the report, each grid that marks no night of the counted year gets a warning on standard error, which doesn't change the exit code:

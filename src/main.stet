@@ -85,7 +85,7 @@ fn main() -> u8 {
   text = bytes.utf8() else return complain(exit_bad_input, "{name}: save it as plain UTF-8 text")
   schedule = Schedule.read(text) catch mistake {
     place = if mistake.line is some(line) { "{name}, line {line}" } else { "{name}" }
-    return complain(exit_bad_input, "{place}: {mistake.message}")
+    return complain(exit_bad_input, "{place}: {mistake.explained(text)}")
   }
 
   report = Report.new(schedule, options.year?.number else schedule.preamble.year)

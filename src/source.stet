@@ -8,6 +8,16 @@ pub data Mistake { line: Int?, message: Text }
 
 pub fn Line.mistake(self, message: Str) -> Mistake { Mistake { line: @number, message } }
 
+// The message, with a hint if its line may look right. `lines` drops the mark that opens a file.
+pub fn Mistake.explained(self, file: Str) -> Text {
+  number = @line else return @message
+  if not file.lines()[number - 1].chars.any(char => char is '\u{feff}' | '\u{200b}') {
+    return @message
+  }
+
+  "{@message} (this line has an invisible character, so retype it)"
+}
+
 // Numbers the lines, and leaves out the comments.
 pub fn lines_of(text: Str) -> List<Line> {
   var lines = List<Line>()
