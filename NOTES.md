@@ -1,12 +1,7 @@
 # Notes
 
 ## Open questions about the spec
-- **What do the office's drafts look like?** The spec has no sample, so README.md defines the format. Existing drafts will need their title lines rewritten.
-- **Does a conflict matter when a higher grid covers that night?** We say no: the higher grid decides, and the night isn't unresolved.
-- **Can siblings have different schedules?** We say that a file is one schedule, for two parents. Siblings who differ each get a file.
-- **Is the year always January to December?** We say yes. A night belongs to the date of its evening, so New Year's Eve counts in the old year.
-- **May an initial be Hebrew or Arabic?** It may, and cells count in the order they were typed. An editor that shows such a row from right to left puts them under other weekdays, and only day numbers would catch that. Such initials could be refused.
-- **Should a closed pipe exit with 3, like other lost output?** It exits quietly with 141, as most commands do.
+None.
 
 ## Rules that must always hold
 1. Every night of the year is with exactly one parent or is listed as unresolved, and the counts add up to the days in the year.
@@ -18,7 +13,10 @@
 7. A cell with a day number and an initial marks at least one night, or the schedule is refused.
 
 ## Other rules
-- A pattern marks nothing before its first cell, and a `from` date earlier than that is an error. With no `through`, its last night is 9999-12-31.
+- A file is one schedule, for two parents. Siblings who differ each get a file.
+- The year is January to December. A night belongs to the date of its evening, so New Year's Eve counts in the old year.
+- A conflict under a higher grid is settled by that grid, and isn't listed.
+- A pattern marks nothing before its first cell, and a `from` date earlier than that is an error. It needs no `through`, even for a holiday, and then recurs until 9999-12-31.
 - A month's grid may show the day numbers of the months beside it, which are checked, but an initial there is an error. A break that crosses months needs a grid for each.
 - A cell that's between two weekdays, under two, or beside another under the same one is an error, and is never given to the nearest.
 - Grids for other years are checked like the rest. One that marks no night of the counted year is flagged in the last table as well as by its warning. A grid whose nights are all overridden gets neither.

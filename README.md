@@ -52,6 +52,8 @@ Sun Mon Tue Wed Thu Fri Sat
 
 Line each cell up under its weekday with spaces, in a fixed-width font. Or divide the heading and every row with `|`, or with tabs as a spreadsheet does.
 
+Hebrew and Arabic initials count in the order they were typed, though an editor may show their row from right to left. Give such cells day numbers, so that one under the wrong weekday is caught.
+
 **A night** goes to the parent named by the highest grid that has an initial there. It's unresolved if no grid has one, or if the highest ones disagree. A handover is dated on the day of the first night in the new home. One that borders an unresolved night is listed, but counted apart as not yet settled.
 
 ## What's proved, and what's tested

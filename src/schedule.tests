@@ -150,6 +150,13 @@ test "an invisible character is neither a blank line nor an empty week" {
     == "13: expected a grid to begin here, with a month or repeat line"
 }
 
+test "Hebrew and Arabic initials count in typed order" {
+  (first, second) = each(("\u{5d0}", "\u{5d1}"), ("\u{645}", "\u{62f}"))
+  row = each("M   É   É", "1M  2É  3É")
+  file = "{top}{february}{row}\n.\n.\n.".replace("M ", "{first} ").replace("É", second)
+  expect marks_of(Schedule.read(file).entries[0]) == ".MÉÉ............"
+}
+
 test "only a line that begins with # is a comment" {
   schedule = Schedule.read("{top}[holiday] Trip #2\nmonth February 2027\n{week}M\n.\n.\n.")
   expect schedule.entries[0].title.name == "Trip #2"
