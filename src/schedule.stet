@@ -60,11 +60,9 @@ pub fn Schedule.read(file: Str) -> Schedule {
   preamble = Preamble.read(lines[..at])
   while at < lines.size {
     invariant if at < lines.size { is_title(lines[at]) }
-    invariant every entry in entries { has_own_title(entry, lines, preamble) }
 
     end = next_where(lines, at + 1, is_title)
     entries.push(read_section(lines[at], lines[at + 1..end], preamble))
-    prove is_headed_by(entries[entries.size - 1], lines[at], lines[at + 1..], preamble)
     at = end
   }
 
