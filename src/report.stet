@@ -132,7 +132,7 @@ fn Report.grid_summary(self) -> Text {
   var rows: List<List<Text>> = [["Grids by priority", "Line", "Marked", "Overridden"]]
   for at in List.filled_by(@layers.size, at => at).sorted_by(at => @layers[at].rank) {
     entry = @schedule.entries[at]
-    marked = @marked_count(entry.grid)
+    marked = @nights.count(night => entry.grid.mark_on(night.date.day_number()) is not none)
     var row: List<Text> = [
       entry.title.heading(),
       "{entry.line}",
@@ -150,16 +150,12 @@ fn Report.grid_summary(self) -> Text {
 pub fn Report.warnings(self) -> List<Text> {
   var warnings = List<Text>()
   for entry in @schedule.entries {
-    if @marked_count(entry.grid) == 0 {
+    if @nights.all(night => entry.grid.mark_on(night.date.day_number()) is none) {
       warnings.push("{entry.title.heading()} (line {entry.line}) marks no night of {@year}")
     }
   }
 
   warnings
-}
-
-fn Report.marked_count(self, grid: Grid) -> Size {
-  @nights.count(night => grid.mark_on(night.date.day_number()) is not none)
 }
 
 fn Report.name_of(self, side: Parent?) -> Text {
