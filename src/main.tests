@@ -158,6 +158,79 @@ test "a grid that has lost its title isn't counted under the one above" with sce
   })
 }
 
+// The lines that follow these are numbered from 11.
+const always_maria = """
+  year 2027
+  parent M Maria
+  parent D David
+  priority holiday > break > regular
+
+  [regular] Home
+  repeat 1 weeks starting 2026-12-28
+  Mon Tue Wed Thu Fri Sat Sun
+  M   M   M   M   M   M   M
+
+
+  """
+
+test "a break that crosses months gives its title twice" with scenarios {
+  march = """
+    [break] Spring break
+    month March 2027
+    Sun Mon Tue Wed Thu Fri Sat
+         1   2   3   4   5   6
+     7   8   9  10  11  12  13
+    14  15  16  17  18  19  20
+    21  22  23  24  25  26  27
+    28  29D 30D 31D
+    """
+  april = """
+    month April 2027
+    Sun Mon Tue Wed Thu Fri Sat
+                     1D  2D  3
+     4   5   6   7   8   9  10
+    11  12  13  14  15  16  17
+    18  19  20  21  22  23  24
+    25  26  27  28  29  30
+    """
+  with_tool(() => {
+    once = run_command("", input: "{always_maria}{march}\n\n{april}")
+    expect once.exit_code == 2 and once.stderr.contains("line 20: this grid needs its own title")
+
+    twice = run_command("", input: "{always_maria}{march}\n\n[break] Spring break\n{april}")
+    expect twice.exit_code == 0 and twice.stderr == ""
+    expect twice.stdout.ends_with("""
+      Handovers: 2
+      Mon 2027-03-29  Maria to David  Spring break
+      Sat 2027-04-03  David to Maria  Home
+
+      Grids by priority     Line  Marked  Overridden
+      [break] Spring break    12       3           0
+      [break] Spring break    21       2           0
+      [regular] Home           7     365           5
+
+      """)
+  })
+}
+
+test "a dated mark that's cut off in its first cycle counts in the next" with scenarios {
+  mondays = """
+    [break] Summer Mondays
+    repeat 1 weeks starting 2027-07-05 from 2027-07-07 through 2027-07-12
+    Mon Tue Wed Thu Fri Sat Sun
+     5D  D   7   8   9  10  11
+    """
+  with_tool(() => {
+    result = run_command("", input: always_maria + mondays)
+    expect result.exit_code == 0 and result.stderr == ""
+    expect result.stdout.contains("""
+      Handovers: 2
+      Mon 2027-07-12  Maria to David  Summer Mondays
+      Tue 2027-07-13  David to Maria  Home
+      """)
+  })
+}
+
 test "a dated mark that's past a pattern's last night isn't ignored" with scenarios {
   with_tool(() => {
     christmas = """
