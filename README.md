@@ -67,7 +67,7 @@ Each proof is about one step, and holds for every input to it on which it doesn'
 - Each row is the next week, and each cell has the number and the parent that its text gives.
 - The dates after `starting`, `from` and `through` are read as a pattern's first cell, first night and last night.
 
-Only tested: reading the whole file, and splitting it into lines, titles, grids, words and fields so that none is lost; pairing each initial with its parent's name; measuring the columns that a word takes up; ignoring case in a kind; reading the year in the file or after `--year`, a month's name and the number of weeks; handing what was read to the step that dates it; and, apart from a lined-up row, that correct text is accepted.
+Only tested: reading the whole file, and splitting it into lines, titles, grids, words and fields so that none is lost; pairing each initial with its parent's name; measuring the columns that a word takes up; splitting a title into its kind and name; ignoring case in a kind; reading the year in the file or after `--year`, a month's name and the number of weeks; handing what was read to the step that dates it; the wording of mistakes, including the hint about an invisible character; and, apart from a lined-up row, that correct text is accepted.
 
 **Dating and counting.** Proved:
 - A grid's cells are accepted exactly when there's a row for each week, each printed number is that of its cell's date, a pattern starts under its first weekday and has no numbered mark that's cut off in every cycle, and a month has no mark outside it.
