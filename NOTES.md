@@ -1,7 +1,8 @@
 # Notes
 
 ## Open questions about the spec
-None.
+- Does the limit of 180 nights apply in years that `since` and `until` leave out? It's taken not to, since those years have no stay, just like a year that has no row.
+- Should `every February 1 through February 29` skip the years that lack its last day? It's taken to run on to the next leap year, so it's refused as longer than 180 nights. `through February 28`, with another grid for `every February 29`, covers the month.
 
 ## Rules that must always hold
 1. Every night of the year is with exactly one parent or is listed as unresolved, and the counts add up to the days in the year.
@@ -11,6 +12,8 @@ None.
 5. A handover is listed on each day when the children change homes, and on no other day.
 6. A grid counts only with the name and priority of its own title.
 7. A cell with a day number and an initial marks at least one night, or the schedule is refused.
+8. An `every` grid assigns each night just as drawing its stays by hand would, and a stay never mixes the odd and even rows, even across New Year.
+9. Each year's row under `--through` equals the Total in that year's own report.
 
 ## Other rules
 - A file is one schedule, for two parents. Siblings who differ each get a file.
@@ -24,8 +27,14 @@ None.
 - January 1 is a handover if its night differs from December 31 before it, unless no grid marks that earlier night.
 - An initial is one letter, and cells must match its case. The parents' initials and names must differ by more than case. Keywords, kinds, months and weekdays are in any case.
 - A grid's night counts as overridden when a higher grid marks it, even for the same parent.
-- Shares are of the whole year, unresolved nights included. Each is rounded to a tenth by itself, so they may not add up to exactly 100%.
-- The printed weeks begin on the same weekday as the schedule's first grid.
+- Shares are of the whole year, or of all the years under `--through`, unresolved nights included. Each is rounded to a tenth by itself, so they may not add up to exactly 100%.
+- The printed weeks begin on the same weekday as the first grid that has a weekday heading, or else on Sunday.
+- A dash isn't a cell of an `every` grid, since `M - D` could be read as a range.
+- A list such as `1st, 3rd` needs its commas. A month or a weekday may be cut to any length from three letters, as in `Sept` or `Thurs`.
+- A day that exists but never gets a stay, such as February 29 with only an `odd` row, isn't a mistake. Its grid gets the usual warning.
+- A stay that's too long is reported at its `every` line, with the first year in which it's too long, looking from the schedule's own year on and then at earlier ones.
+- Today's calendar and its rule for Easter are used for all years. A stay of the year 0 or 10000 counts where it reaches into 0001 or 9999.
+- `--through` may name the counted year itself. Its range is checked after the schedule is read, so a mistake in the schedule is reported first.
 - Only LF and CR LF end a line. Text after another kind of break, such as a lone CR or a word processor's soft break, is an error, even in a comment. A line may begin with a page break.
 - A zero-width space, or a byte-order mark that doesn't open the file, isn't a blank. It's refused in a row, before a title or on an otherwise empty line.
 - Control characters in a name or a title are never printed as they are.
