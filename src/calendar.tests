@@ -57,6 +57,7 @@ test "a drawn month reads back as the same nights" (
   schedule = Schedule.read(
     "year 2027\nparent {initial} Maria\nparent D David\npriority a\n[a] A\nmonth {grid}"
   )
-  read_back = nights_of([schedule.entries[0].grid], year).filter(night => night.date.month == month)
+  read_back =
+    nights_of([schedule.entries[0].grid_for(year)], year).filter(night => night.date.month == month)
   expect read_back == drawn
 }

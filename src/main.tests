@@ -345,7 +345,7 @@ test "a byte-order mark between two joined files is pointed out" with scenarios 
   with_tool(() => {
     expect run_command("", input: "\u{feff}{family}\n\u{feff}{birthday}") == CommandResult {
       exit_code: 2,
-      stderr: "nights: standard input, line 46: expected a grid to begin here, with a month or repeat line{retype}\n",
+      stderr: "nights: standard input, line 46: expected a grid to begin here, with a month, repeat or every line{retype}\n",
     }
   })
 }
@@ -381,5 +381,53 @@ test "a message speaks of an invisible character just when its line has one" (
     names_its_line = result.stderr.starts_with("nights: standard input, line {at + 1}: ")
     expect result.exit_code == 2 and result.stdout == ""
     expect result.stderr.ends_with("{retype}\n") == (names_its_line and not opens_the_file)
+  })
+}
+
+test "a holiday comes back every year, and a dot leaves its night to other grids" with scenarios {
+  christmas = "[holiday] Christmas\nevery December 24\nodd  D . D\neven M D"
+  with_tool(() => {
+    expect run_command("", input: always_maria + christmas).stdout.ends_with("""
+      Handovers: 4
+      Fri 2027-12-24  Maria to David  Christmas
+      Sat 2027-12-25  David to Maria  Home
+      Sun 2027-12-26  Maria to David  Christmas
+      Mon 2027-12-27  David to Maria  Home
+
+      Grids by priority    Line  Marked  Overridden
+      [holiday] Christmas    12       2           0
+      [regular] Home          7     365           2
+
+      """)
+    expect run_command("--year 2028", input: always_maria + christmas).stdout
+      .contains("\nHandovers: 2\nMon 2028-12-25  Maria to David  Christmas\n")
+  })
+}
+
+test "a stay that ends on New Year's Eve gives a handover on January 1" with scenarios {
+  with_tool(() => {
+    result = run_command("", input: "{always_maria}[holiday] Eve\nevery December 31\neven D")
+    expect result.stdout.contains("\nHandovers: 1\nFri 2027-01-01  David to Maria  Home\n")
+    expect result.stderr == "nights: warning: [holiday] Eve (line 12) marks no night of 2027\n"
+  })
+}
+
+test "printed weeks follow the first grid that has a heading, or else begin on Sunday"
+    with scenarios {
+  first = always_maria.replace("[regular]", "[holiday] July 4\nevery July 4\nall D\n[regular]")
+  (alone, _) = first.cut_text("[regular]")
+  with_tool(() => {
+    expect run_command("", input: first).stdout.lines()[4].starts_with("Mon  Tue")
+    expect run_command("", input: alone).stdout.lines()[4].starts_with("Sun  Mon")
+  })
+}
+
+test "an all row beside an odd one is a mistake" with scenarios {
+  with_tool(() => {
+    both = "[holiday] Independence Day\nevery July 4\nall M\nodd D\n"
+    expect run_command("", input: always_maria + both) == CommandResult {
+      exit_code: 2,
+      stderr: "nights: standard input, line 14: a grid has either one all row, or at most one each of odd and even\n",
+    }
   })
 }

@@ -11,13 +11,13 @@ import ./calendar
 type Percent = Decimal(1)
 
 pub type Report { schedule: read Schedule, year: Year, layers: List<Grid>, nights: List<Night> }
-  claim @layers == @schedule.entries.map(entry => entry.grid)
+  claim @layers == @schedule.entries.map(entry => entry.grid_for(@year))
   claim @nights == nights_of(@layers, @year)
 
 pub fn Report.new(schedule: Schedule, year: Year) -> Report {
   claim identical(result.schedule, schedule) and result.year == year
 
-  layers = schedule.entries.map(entry => entry.grid)
+  layers = schedule.entries.map(entry => entry.grid_for(year))
   Report { schedule, year, nights: nights_of(layers, year), layers }
 }
 
@@ -34,8 +34,8 @@ pub fn Report.text(self) -> Text {
     span == @nights and opening == opening_parent(@layers, @year)
   }
 
-  // Weeks begin on the same day as in the schedule's first grid, or else on Sunday.
-  first_column = @schedule.entries.first()?.first_column else 7
+  // Weeks begin on the same day as in the first grid that has a heading, or else on Sunday.
+  first_column = @schedule.entries.filter_map(entry => entry.first_column()).first() else 7
   [
     "Parenting calendar for {@year}\n{calendar.draw(@nights, @schedule.preamble, first_column)}",
     @overnights(),
@@ -93,7 +93,7 @@ fn Report.sides(self, date: Date) -> Text {
   var text = ""
   for at in top_grids(@layers, date.day_number()) {
     entry = @schedule.entries[at]
-    parent = entry.grid.mark_on(date.day_number()) else panic("a top grid marks its night")
+    parent = @layers[at].mark_on(date.day_number()) else panic("a top grid marks its night")
     text.add("  {entry.title.name} (line {entry.line}) says {@name_of(parent)}\n")
   }
 
@@ -132,7 +132,7 @@ fn Report.grid_summary(self) -> Text {
   var rows: List<List<Text>> = [["Grids by priority", "Line", "Marked", "Overridden"]]
   for at in List.filled_by(@layers.size, at => at).sorted_by(at => @layers[at].rank) {
     entry = @schedule.entries[at]
-    marked = @nights.count(night => entry.grid.mark_on(night.date.day_number()) is not none)
+    marked = @nights.count(night => @layers[at].mark_on(night.date.day_number()) is not none)
     var row: List<Text> = [
       entry.title.heading(),
       "{entry.line}",
@@ -149,8 +149,8 @@ fn Report.grid_summary(self) -> Text {
 // One for each grid that's left out of the year, in the file's order.
 pub fn Report.warnings(self) -> List<Text> {
   var warnings = List<Text>()
-  for entry in @schedule.entries {
-    if @nights.all(night => entry.grid.mark_on(night.date.day_number()) is none) {
+  for at, entry in @schedule.entries {
+    if @nights.all(night => @layers[at].mark_on(night.date.day_number()) is none) {
       warnings.push("{entry.title.heading()} (line {entry.line}) marks no night of {@year}")
     }
   }

@@ -3,16 +3,37 @@ import printf
 import time { Date, YearMonth }
 import unicode
 import ./dating { Cell, Drawing, Rotation, Weeks }
+import ./days
 import ./grids { Grid, Rank }
 import ./preamble { Preamble, parse_year }
+import ./recurring { read_recurrence }
 import ./rows { Heading }
 import ./source { Line }
+import ./stays { Recurrence }
+import ./tally { Year }
 import ./weekdays { Weekday }
 
 pub data Schedule { preamble: Preamble, entries: List<Entry> }
 
 // A grid, and how to show a reader which one it is.
-pub data Entry { title: Title, line: Int, first_column: Weekday, grid: Grid }
+pub data Entry { title: Title, line: Int, form: Form }
+
+pub type Form = drawn(grid: Grid, first_column: Weekday) | recurring(Recurrence)
+
+// A grid that has this one's marks for the year, and for the night before it.
+pub fn Entry.grid_for(self, year: Year) -> Grid {
+  claim if has_title_rank(self) { result.rank == @title.rank }
+
+  match @form {
+    :drawn(grid, _) => grid
+    :recurring(recurrence) => recurrence.draw(year, @title.rank)
+  }
+}
+
+// The weekday that its heading begins with, if it has one.
+pub fn Entry.first_column(self) -> Weekday? {
+  if @form is :drawn(_, first_column) { first_column } else { none }
+}
 
 pub data Title { kind: Text, name: Text, rank: Rank }
 
@@ -20,7 +41,12 @@ pub fn Title.heading(self) -> Text { "[{@kind}] {@name}" }
 
 // The grid has the rank that the priority line gives to the kind in its title.
 spec fn is_ranked(entry: Entry, preamble: Preamble) -> Bool {
-  preamble.ranks.get(unicode.name_key(entry.title.kind)) == entry.grid.rank
+  preamble.ranks.get(unicode.name_key(entry.title.kind)) == entry.title.rank
+    and has_title_rank(entry)
+}
+
+spec fn has_title_rank(entry: Entry) -> Bool {
+  if entry.form is :drawn(grid, _) { grid.rank == entry.title.rank }
 }
 
 // The entry's title is the one on this line, and its grid is the very first thing below that.
@@ -76,7 +102,7 @@ fn next_where(lines: [Line], from: Size, is_wanted: fn(Line) -> Bool) -> Size {
 
 fn is_title(line: Line) -> Bool { unicode.trim(line.text).starts_with("[") }
 
-fn begins_grid(line: Line) -> Bool { line.keyword()[..] is "month" | "repeat" }
+fn begins_grid(line: Line) -> Bool { line.keyword()[..] is "month" | "repeat" | "every" }
 
 // Reads a title and the one grid under it.
 fn read_section(title_line: Line, body: [Line], preamble: Preamble) -> Entry {
@@ -101,7 +127,7 @@ fn read_section(title_line: Line, body: [Line], preamble: Preamble) -> Entry {
 }
 
 fn not_a_grid(line: Line) -> source.Mistake {
-  line.mistake("expected a grid to begin here, with a month or repeat line")
+  line.mistake("expected a grid to begin here, with a month, repeat or every line")
 }
 
 fn read_title(line: Line, preamble: Preamble) -> Title {
@@ -122,7 +148,15 @@ fn not_a_title(line: Line) -> source.Mistake {
 }
 
 fn read_entry(opening: Line, body: [Line], title: Title, preamble: Preamble) -> Entry {
-  claim if succeeds { result.title == title and result.grid.rank == title.rank }
+  claim if succeeds { result.title == title and has_title_rank(result) }
+
+  if opening.keyword() == "every" {
+    return Entry {
+      title,
+      line: opening.number,
+      form: :recurring(read_recurrence(opening, body, preamble)),
+    }
+  }
 
   drawing = read_drawing(opening, body, preamble)
   grid = if opening.keyword() == "month" {
@@ -131,7 +165,7 @@ fn read_entry(opening: Line, body: [Line], title: Title, preamble: Preamble) -> 
     dating.rotating_grid(drawing, read_rotation(opening), title.rank, preamble)
   }
 
-  Entry { title, line: opening.number, first_column: drawing.first_column, grid }
+  Entry { title, line: opening.number, form: :drawn(grid, drawing.first_column) }
 }
 
 // The cell has the number that its text begins with, and the parent whose initial follows that.
@@ -192,10 +226,7 @@ fn read_month(line: Line) -> YearMonth {
 
 fn parse_month(text: Str) -> YearMonth? {
   (name, year) = text.cut(' ')
-  if name.size < 3 { return none }
-  index =
-    try time.month_names.find_where(full => full.lower_ascii().starts_with(name.lower_ascii()))
-  YearMonth { year: try parse_year(try year), month: index + 1 }
+  YearMonth { year: try parse_year(try year), month: try days.parse_month(name) }
 }
 
 // Reads "repeat 2 weeks starting DATE", which may go on with "from DATE" and then "through DATE".

@@ -18,8 +18,9 @@ fn mistake_in_repeat(words: Str) -> Text {
 // The nights from January 31 to February 15, as a grid marks them.
 fn marks_of(entry: Entry) -> Text {
   eve = Date { year: 2027, month: 1, day: 31 }.day_number()
+  grid = entry.grid_for(2027)
   List
-    .filled_by(16, at => match entry.grid.mark_on(eve + at) {
+    .filled_by(16, at => match grid.mark_on(eve + at) {
       some(:first) => "M"
       some(:second) => "É"
       none => "."
@@ -74,7 +75,7 @@ test mistake_in {
   "[holiday] Easter\nmonth Marzo 2027\n{week}" => `6: expected a month, as in "month March 2027"`
   "[holiday] Easter\nmonth March\n{week}"      => `6: expected a month, as in "month March 2027"`
   february + "M\n\nM\nM\n"                     => "6: this grid needs 4 rows, one for each week, but has 1 (put a dot in a week that has no marks)"
-  february + ".\n.\n.\n.\n\nM"                 => "13: expected a grid to begin here, with a month or repeat line"
+  february + ".\n.\n.\n.\n\nM"                 => "13: expected a grid to begin here, with a month, repeat or every line"
   february + ".\n.\n.\n.\n\nmonth April 2027"  => `13: this grid needs its own title above it, as in "[holiday] Thanksgiving"`
   february + "X"                               => `8: can't read "X": a cell has a day number, M or É, both, or a dot`
   february + "MÉ"                              => `8: can't read "MÉ": a cell has a day number, M or É, both, or a dot`
@@ -147,7 +148,7 @@ test "an invisible character is neither a blank line nor an empty week" {
   expect mistake_in("{february}M\n{invisible}\n.\n.")
     == "9: \"{invisible}\" isn't lined up under exactly one weekday"
   expect mistake_in("{february}M\n.\n.\n.\n\n{invisible}\n")
-    == "13: expected a grid to begin here, with a month or repeat line"
+    == "13: expected a grid to begin here, with a month, repeat or every line"
 }
 
 test "Hebrew and Arabic initials count in typed order" {
@@ -174,7 +175,7 @@ fn untidy(line: Str, how: Untidiness) -> Text {
   }
 }
 
-fn grids_in(text: Str) -> List<Grid> { Schedule.read(text).entries.map(entry => entry.grid) }
+fn forms_in(text: Str) -> List<Form> { Schedule.read(text).entries.map(entry => entry.form) }
 
 test "untidy typing changes no grid" (
   year: ModelYear,
@@ -183,7 +184,7 @@ test "untidy typing changes no grid" (
   how: Untidiness,
 ) {
   (tidy, _) = write_schedule(Almanac(year), priority, drafts)
-  expect grids_in(tidy.lines().map(line => "{untidy(line, how)}\n").join("")) == grids_in(tidy)
+  expect forms_in(tidy.lines().map(line => "{untidy(line, how)}\n").join("")) == forms_in(tidy)
 }
 
 type Slip = left_out | repeated | commented_out | blank_line_above
@@ -238,8 +239,8 @@ table LineBreak       | text: Str {
   paragraph_separator | "\u{2029}"
 }
 
-fn titled_grids(schedule: Schedule) -> List<(Title, Grid)> {
-  schedule.entries.map(entry => (entry.title, entry.grid))
+fn titled_grids(schedule: Schedule) -> List<(Title, Form)> {
+  schedule.entries.map(entry => (entry.title, entry.form))
 }
 
 test "however its lines end, a schedule is read as it looks or else refused" (

@@ -1,0 +1,80 @@
+// Reads an `every` line and the rows under it. README.md describes the format.
+import time
+import unicode
+import ./days { NamedDay, parse_month }
+import ./grids { Marks, Parent }
+import ./preamble { Preamble }
+import ./source { Line }
+import ./stays { Recurrence, max_nights }
+
+pub fn read_recurrence(opening: Line, rows: [Line], preamble: Preamble) -> Recurrence {
+  text = opening.rest().lower_ascii()
+  start = read_day(text.words().list(), opening)
+  (odd, even) = read_rows(opening, rows, preamble)
+  recurrence = Recurrence { start, odd, even }
+  recurrence.check_lengths(preamble.year) catch too_long {
+    fail opening.mistake(
+      "a stay may have {max_nights} nights at most, but the one of {too_long.year} would be longer"
+    )
+  }
+
+  recurrence
+}
+
+fn read_day(words: [Str], line: Line) -> NamedDay {
+  [month_word, number] = words else fail not_a_day(line)
+  month = parse_month(month_word) else fail not_a_day(line)
+  day = number.parse_digits(10) else fail not_a_day(line)
+
+  // A leap year has every day there is.
+  if not (1 <= day <= time.days_in_month(2000, month)) {
+    fail line.mistake("{time.month_names[month - 1]} never has a day {day}")
+  }
+
+  NamedDay { month, day }
+}
+
+fn not_a_day(line: Line) -> source.Mistake { line.mistake(`expected a day such as "December 24"`) }
+
+// The rows for odd years and for even ones.
+fn read_rows(opening: Line, rows: [Line], preamble: Preamble) -> (Marks?, Marks?) {
+  if rows.is_empty() {
+    fail opening.mistake("expected an all, odd or even row on the very next line")
+  }
+
+  var odd: Marks? = none, even: Marks? = none
+  for row in rows {
+    label = row.keyword()
+    if label[..] is not "all" | "odd" | "even" {
+      fail row.mistake("expected a row that begins with all, odd or even")
+    }
+
+    if (label != "even" and odd is not none) or (label != "odd" and even is not none) {
+      fail row.mistake("a grid has either one all row, or at most one each of odd and even")
+    }
+
+    marks = read_marks(row, preamble)
+    if label != "even" { odd = marks }
+    if label != "odd" { even = marks }
+  }
+
+  (odd, even)
+}
+
+fn read_marks(row: Line, preamble: Preamble) -> Marks {
+  var marks = List<Parent?>()
+  for cell in unicode.words(row.text)[1..] {
+    mark = preamble.parent_with(cell)
+    if mark is none and cell != "." {
+      initials = "{preamble.first.initial}, {preamble.second.initial}"
+      fail row.mistake(
+        "can't read \"{cell}\": a cell here is {initials} or a dot, with no day number"
+      )
+    }
+
+    marks.push(mark)
+  }
+
+  if marks.is_empty() { fail row.mistake("this row has no cells") }
+  marks
+}

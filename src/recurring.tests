@@ -1,0 +1,82 @@
+import ./schedule { Schedule }
+import ./tally { Year, nights_of }
+
+// The `every` line is line 6.
+const top = "year 2027\nparent M Maria\nparent D David\npriority holiday\n[holiday] Visit\nevery "
+
+// The nights of the year that the grid marks, each as its month, day and initial.
+fn marked(grid: Str, year: Year) -> Text {
+  layer = Schedule.read(top + grid).entries[0].grid_for(year)
+  nights_of([layer], year)
+    .filter_map(night => {
+      initial = if (try night.outcome.parent()) == :first { "M" } else { "D" }
+      "{night.date.month}/{night.date.day}{initial}"
+    })
+    .join(" ")
+}
+
+fn mistake_in(grid: Str) -> Text {
+  _ = Schedule.read(top + grid) catch e { return "{e.line else 0}: {e.message}" }
+  "no mistake"
+}
+
+test marked {
+  "December 24\nall D M", 2027             => "12/24D 12/25M"
+  "DEC 24\nEven\tM  .\u{a0}D\nODD D", 2028 => "12/24M 12/26D"
+  "sept 01\nodd D", 2027                   => "9/1D"
+  "sept 01\nodd D", 2028                   => ""
+  "February 29\nall D D", 2028             => "2/29D 3/1D"
+  "February 29\nall D D", 2100             => ""
+  "December 31\nodd M M\neven D D D", 2027 => "1/1D 1/2D 12/31M"
+  "December 31\nodd M M\neven D D D", 2028 => "1/1M 12/31D"
+  "December 31\nodd M M\neven D D D", 1    => "1/1D 1/2D 12/31M"
+  "December 31\nodd M M\neven D D D", 9999 => "1/1D 1/2D 12/31M"
+}
+
+test mistake_in {
+  "February 30\nall D"                 => "6: February never has a day 30"
+  "apr 31\nall D"                      => "6: April never has a day 31"
+  "May 0\nall D"                       => "6: May never has a day 0"
+  "July 4"                             => "6: expected an all, odd or even row on the very next line"
+  "July 4\n\nall D"                    => "6: expected an all, odd or even row on the very next line"
+  "July 4\nD D"                        => "7: expected a row that begins with all, odd or even"
+  "July 4\nodd D\neven"                => "8: this row has no cells"
+  "July 4\nodd D\n\neven M"            => "9: expected a grid to begin here, with a month, repeat or every line"
+  "July 4\nall D\nevery July 5\nall M" => `8: this grid needs its own title above it, as in "[holiday] Thanksgiving"`
+}
+
+test "a cell is an initial or a dot, and nothing else" {
+  cell = each("4D", "4", "-", "d", "DD", "D,", "|", "\u{200b}")
+  expect mistake_in("July 4\nall M {cell}")
+    == "7: can't read \"{cell}\": a cell here is M, D or a dot, with no day number"
+}
+
+test "the rows are all, or one or both of odd and even" {
+  labels = List.filled_by(each(1, 2, 3), _ => each("all", "odd", "even"))
+  found = mistake_in("July 4\n{labels.join(" D\n")} D")
+  if labels.size == 1 or labels == ["odd", "even"] or labels == ["even", "odd"] {
+    expect found == "no mistake"
+  } else {
+    line = if labels[0] != labels[1] and not labels[..2].has("all") { 9 } else { 8 }
+    expect found == "{line}: a grid has either one all row, or at most one each of odd and even"
+  }
+}
+
+test "a day has a fixed form" {
+  day = each(
+    "",
+    "December",
+    "De 24",
+    "24 December",
+    "December 24th",
+    "December +4",
+    "December 24 2027",
+  )
+  expect mistake_in("{day}\nall D").starts_with("6: expected a day such as ")
+}
+
+test "a row may give a stay 180 nights, and no more" {
+  expect marked("December 31\neven{" .".repeat(179)} D", 2027) == "6/28D"
+  expect mistake_in("December 31\nodd D\neven{" D".repeat(181)}")
+    == "6: a stay may have 180 nights at most, but the one of 2028 would be longer"
+}

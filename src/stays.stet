@@ -1,0 +1,53 @@
+// Works out the stays of an `every` grid, and draws those that touch a year.
+import time { Date }
+import ./days { NamedDay }
+import ./grids { Grid, Marks, Parent, Rank }
+import ./tally { Year }
+
+pub const max_nights = 180
+
+// The years whose stays can reach a night of the years 1 to 9999.
+pub type StayYear = Int where 0 <= it <= 10_000
+
+// An `all` row is both the odd and the even one.
+pub data Recurrence { start: NamedDay, odd: Marks?, even: Marks? }
+
+// `first` and `last` are the day numbers of its first and last nights.
+data Stay { first: Int, last: Int, row: read Marks }
+
+pub data TooLong { year: StayYear }
+
+fn Recurrence.row_of(self, year: StayYear) -> read Marks? {
+  if year % 2 == 1 { @odd } else { @even }
+}
+
+fn Recurrence.stay_of(self, year: StayYear) -> Stay? {
+  row = try @row_of(year)
+  first = try @start.in_year(year)
+  last = first + row.size - 1
+  if last - first >= max_nights { fail TooLong { year } }
+  Stay { first, last, row }
+}
+
+// Tries every year, beginning with `from`, so that a failure names one that's near it.
+pub fn Recurrence.check_lengths(self, from: Year) {
+  if (@odd?.size else 0) <= max_nights and (@even?.size else 0) <= max_nights { return }
+  for year in from..=10_000 { _ = @stay_of(year) }
+  for year in 0..from { _ = @stay_of(year) }
+}
+
+// The grid has the night before the year too, since that decides January 1's handover.
+pub fn Recurrence.draw(self, year: Year, rank: Rank) -> Grid {
+  eve = Date { year: year - 1, month: 12, day: 31 }.day_number()
+  last_night = Date { year, month: 12, day: 31 }.day_number()
+  var marks: List<Parent?> = List.filled(last_night - eve + 1, none)
+  for stay_year in year - 1..=year + 1 {
+    found = @stay_of(stay_year) catch _ { panic("the lengths were checked on reading") }
+    stay = found else continue
+    for day in max(stay.first, eve)..=min(stay.last, last_night) {
+      marks[day - eve] = stay.row[(day - stay.first) % stay.row.size]
+    }
+  }
+
+  Grid { rank, start: eve, marks, first_night: eve, last_night }
+}
