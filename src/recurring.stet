@@ -1,11 +1,12 @@
 // Reads an `every` line and the rows under it. README.md describes the format.
-import time
+import time { Month }
 import unicode
-import ./days { NamedDay, parse_month }
+import ./days { Anchor, NamedDay, Ordinal, Shift, parse_month, parse_weekday }
 import ./grids { Marks, Parent }
 import ./preamble { Preamble }
 import ./source { Line }
 import ./stays { Recurrence, max_nights }
+import ./weekdays { Weekday }
 
 pub fn read_recurrence(opening: Line, rows: [Line], preamble: Preamble) -> Recurrence {
   text = opening.rest().lower_ascii()
@@ -22,8 +23,29 @@ pub fn read_recurrence(opening: Line, rows: [Line], preamble: Preamble) -> Recur
 }
 
 fn read_day(words: [Str], line: Line) -> NamedDay {
-  [month_word, number] = words else fail not_a_day(line)
-  month = parse_month(month_word) else fail not_a_day(line)
+  (shift, rest) = read_shift(words, line)
+  anchor: Anchor = match rest {
+    ["easter"] => :easter
+    [month, number] => read_date(month, number, line)
+    [ordinal, weekday, "of", month] =>
+      :nth(read_ordinal(ordinal, line), read_weekday(weekday, line), read_month(month, line))
+    else => fail not_a_day(line)
+  }
+
+  NamedDay { shift, anchor }
+}
+
+// Takes any "Friday before" or "Monday after" off the front.
+fn read_shift(words: [Str], line: Line) -> (Shift?, [Str]) {
+  match words {
+    [weekday, "before", ..] => (:before(read_weekday(weekday, line)), words[2..])
+    [weekday, "after", ..] => (:after(read_weekday(weekday, line)), words[2..])
+    else => (none, words)
+  }
+}
+
+fn read_date(month_word: Str, number: Str, line: Line) -> Anchor {
+  month = read_month(month_word, line)
   day = number.parse_digits(10) else fail not_a_day(line)
 
   // A leap year has every day there is.
@@ -31,10 +53,23 @@ fn read_day(words: [Str], line: Line) -> NamedDay {
     fail line.mistake("{time.month_names[month - 1]} never has a day {day}")
   }
 
-  NamedDay { month, day }
+  :date(month, day)
 }
 
-fn not_a_day(line: Line) -> source.Mistake { line.mistake(`expected a day such as "December 24"`) }
+fn read_ordinal(word: Str, line: Line) -> Ordinal {
+  Ordinal.all.first_where(ordinal => ordinal.word == word)
+    else fail line.mistake("expected 1st, 2nd, 3rd, 4th, 5th or last")
+}
+
+fn read_weekday(word: Str, line: Line) -> Weekday { parse_weekday(word) else fail not_a_day(line) }
+
+fn read_month(word: Str, line: Line) -> Month { parse_month(word) else fail not_a_day(line) }
+
+fn not_a_day(line: Line) -> source.Mistake {
+  line.mistake(
+    `expected a day such as "December 24", "4th Thursday of November" or "Friday before Easter"`
+  )
+}
 
 // The rows for odd years and for even ones.
 fn read_rows(opening: Line, rows: [Line], preamble: Preamble) -> (Marks?, Marks?) {

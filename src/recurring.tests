@@ -33,7 +33,32 @@ test marked {
   "December 31\nodd M M\neven D D D", 9999 => "1/1D 1/2D 12/31M"
 }
 
+fn days_of(day: Str, year: Year) -> Text { marked("{day}\nall D", year).replace("D", "") }
+
+test days_of {
+  "4th Thursday of November", 2027                  => "11/25"
+  "Wednesday before 4th Thursday of November", 2028 => "11/22"
+  "Fri before LAST mon OF May", 2028                => "5/26"
+  "1st Thurs of Apr", 2027                          => "4/1"
+  "5th Friday of February", 2008                    => "2/29"
+  "5th Friday of February", 2027                    => ""
+  "Monday after 5th Friday of February", 2027       => ""
+  "easter", 2027                                    => "3/28"
+  "Sunday before Easter", 2027                      => "3/21"
+  "Sunday after Easter", 2027                       => "4/4"
+  "Saturday before Easter", 2027                    => "3/27"
+  "Monday after Easter", 2027                       => "3/29"
+}
+
+test "a stay's year is that of the day named, wherever it's moved to" {
+  rows = "odd D D D\neven M M M"
+  expect marked("Thursday before January 1\n{rows}", 2027) == "1/1D 1/2D 12/30M 12/31M"
+  expect marked("Thursday before January 1\n{rows}", 9999) == "1/1D 1/2D 12/30M 12/31M"
+  expect marked("Monday after December 31\n{rows}", 2027) == "1/4M 1/5M 1/6M"
+}
+
 test mistake_in {
+  "6th Friday of May\nall D"           => "6: expected 1st, 2nd, 3rd, 4th, 5th or last"
   "February 30\nall D"                 => "6: February never has a day 30"
   "apr 31\nall D"                      => "6: April never has a day 31"
   "May 0\nall D"                       => "6: May never has a day 0"
@@ -71,6 +96,11 @@ test "a day has a fixed form" {
     "December 24th",
     "December +4",
     "December 24 2027",
+    "1st Fr of May",
+    "1st Friday in May",
+    "Friday before",
+    "Day before Easter",
+    "Monday after Friday before Easter",
   )
   expect mistake_in("{day}\nall D").starts_with("6: expected a day such as ")
 }
