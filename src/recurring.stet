@@ -5,14 +5,20 @@ import ./days { Anchor, NamedDay, Ordinal, Shift, parse_month, parse_weekday }
 import ./grids { Marks, Parent }
 import ./preamble { Preamble }
 import ./source { Line }
-import ./stays { Recurrence, max_nights }
+import ./stays { Recurrence, max_monthly_nights, max_nights }
 import ./weekdays { Weekday }
 
 pub fn read_recurrence(opening: Line, rows: [Line], preamble: Preamble) -> Recurrence {
   text = opening.rest().lower_ascii()
-  start = read_day(text.words().list(), opening)
-  (odd, even) = read_rows(opening, rows, preamble)
-  recurrence = Recurrence { start, odd, even }
+  words = text.words().list()
+  starts: List<NamedDay> = if is_monthly(words) {
+    read_monthly_days(words, opening)
+  } else {
+    [read_day(words, opening)]
+  }
+
+  (odd, even) = read_rows(opening, rows, is_monthly(words), preamble)
+  recurrence = Recurrence { starts, odd, even }
   recurrence.check_lengths(preamble.year) catch too_long {
     fail opening.mistake(
       "a stay may have {max_nights} nights at most, but the one of {too_long.year} would be longer"
@@ -22,8 +28,31 @@ pub fn read_recurrence(opening: Line, rows: [Line], preamble: Preamble) -> Recur
   recurrence
 }
 
+fn is_monthly(words: [Str]) -> Bool { words is [.., "of", "each", "month"] }
+
+// Reads "1st, 3rd Friday of each month" as those days of January, of February and so on.
+fn read_monthly_days(words: [Str], line: Line) -> List<NamedDay> {
+  (shift, rest) = read_shift(words, line)
+  [_, .., weekday_word, "of", "each", "month"] = rest else fail not_a_day(line)
+  weekday = read_weekday(weekday_word, line)
+  list = rest[..rest.size - 4].join(" ")
+  var ordinals = List<Ordinal>(), starts = List<NamedDay>()
+  for word in list.split(',') { ordinals.push_unique(read_ordinal(word.trim(), line)) }
+  for month in 1..=12 {
+    for ordinal in ordinals {
+      starts.push(NamedDay { shift, anchor: :nth(ordinal, weekday, month) })
+    }
+  }
+
+  starts
+}
+
 fn read_day(words: [Str], line: Line) -> NamedDay {
   (shift, rest) = read_shift(words, line)
+  if rest is [.., _, "of", _] and rest[..rest.size - 3].any(word => word.has(',')) {
+    fail line.mistake("a list of days needs \"of each month\"")
+  }
+
   anchor: Anchor = match rest {
     ["easter"] => :easter
     [month, number] => read_date(month, number, line)
@@ -58,7 +87,7 @@ fn read_date(month_word: Str, number: Str, line: Line) -> Anchor {
 
 fn read_ordinal(word: Str, line: Line) -> Ordinal {
   Ordinal.all.first_where(ordinal => ordinal.word == word)
-    else fail line.mistake("expected 1st, 2nd, 3rd, 4th, 5th or last")
+    else fail line.mistake("expected 1st, 2nd, 3rd, 4th, 5th or last, but found \"{word}\"")
 }
 
 fn read_weekday(word: Str, line: Line) -> Weekday { parse_weekday(word) else fail not_a_day(line) }
@@ -72,7 +101,12 @@ fn not_a_day(line: Line) -> source.Mistake {
 }
 
 // The rows for odd years and for even ones.
-fn read_rows(opening: Line, rows: [Line], preamble: Preamble) -> (Marks?, Marks?) {
+fn read_rows(
+  opening: Line,
+  rows: [Line],
+  is_each_month: Bool,
+  preamble: Preamble,
+) -> (Marks?, Marks?) {
   if rows.is_empty() {
     fail opening.mistake("expected an all, odd or even row on the very next line")
   }
@@ -89,6 +123,12 @@ fn read_rows(opening: Line, rows: [Line], preamble: Preamble) -> (Marks?, Marks?
     }
 
     marks = read_marks(row, preamble)
+    if is_each_month and marks.size > max_monthly_nights {
+      fail row.mistake(
+        "\"each month\" allows {max_monthly_nights} cells at most, but this row has {marks.size}"
+      )
+    }
+
     if label != "even" { odd = marks }
     if label != "odd" { even = marks }
   }

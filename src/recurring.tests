@@ -50,6 +50,18 @@ test days_of {
   "Monday after Easter", 2027                       => "3/29"
 }
 
+test "a list names days of each month, and one that's listed twice counts once" {
+  expect days_of("5th Friday of Each Month", 2027) == "1/29 4/30 7/30 10/29 12/31"
+  expect days_of(each("1st, 3rd, 5th", "5th,1st , 3rd,3rd") + " Friday of each month", 2027)
+    .starts_with("1/1 1/15 1/29 2/5 2/19 3/5 ")
+  expect marked("5th, last Sat of each month\nall D M", 2027)
+    == marked("last Sat of each month\nall D M", 2027)
+
+  // The last of these is for January 2028.
+  expect marked("Thursday before 1st Saturday of each month\nodd D\neven M", 2027)
+    .ends_with(" 9/30D 11/4D 12/2D 12/30M")
+}
+
 test "a stay's year is that of the day named, wherever it's moved to" {
   rows = "odd D D D\neven M M M"
   expect marked("Thursday before January 1\n{rows}", 2027) == "1/1D 1/2D 12/30M 12/31M"
@@ -58,16 +70,22 @@ test "a stay's year is that of the day named, wherever it's moved to" {
 }
 
 test mistake_in {
-  "6th Friday of May\nall D"           => "6: expected 1st, 2nd, 3rd, 4th, 5th or last"
-  "February 30\nall D"                 => "6: February never has a day 30"
-  "apr 31\nall D"                      => "6: April never has a day 31"
-  "May 0\nall D"                       => "6: May never has a day 0"
-  "July 4"                             => "6: expected an all, odd or even row on the very next line"
-  "July 4\n\nall D"                    => "6: expected an all, odd or even row on the very next line"
-  "July 4\nD D"                        => "7: expected a row that begins with all, odd or even"
-  "July 4\nodd D\neven"                => "8: this row has no cells"
-  "July 4\nodd D\n\neven M"            => "9: expected a grid to begin here, with a month, repeat or every line"
-  "July 4\nall D\nevery July 5\nall M" => `8: this grid needs its own title above it, as in "[holiday] Thanksgiving"`
+  "6th Friday of May\nall D"                 => `6: expected 1st, 2nd, 3rd, 4th, 5th or last, but found "6th"`
+  "1st 3rd Fri of each month\nall D"         => `6: expected 1st, 2nd, 3rd, 4th, 5th or last, but found "1st 3rd"`
+  "1st, Fri of each month\nall D"            => `6: expected 1st, 2nd, 3rd, 4th, 5th or last, but found ""`
+  "1st, 3rd Friday of May\nall D"            => `6: a list of days needs "of each month"`
+  "1st,3rd Friday of May\nall D"             => `6: a list of days needs "of each month"`
+  "1st Fri of each month\nall D D D D D D D" => "no mistake"
+  "1st Fri of each month\nodd D\neven D . . . . . . ." => `8: "each month" allows 7 cells at most, but this row has 8`
+  "February 30\nall D"                       => "6: February never has a day 30"
+  "apr 31\nall D"                            => "6: April never has a day 31"
+  "May 0\nall D"                             => "6: May never has a day 0"
+  "July 4"                                   => "6: expected an all, odd or even row on the very next line"
+  "July 4\n\nall D"                          => "6: expected an all, odd or even row on the very next line"
+  "July 4\nD D"                              => "7: expected a row that begins with all, odd or even"
+  "July 4\nodd D\neven"                      => "8: this row has no cells"
+  "July 4\nodd D\n\neven M"                  => "9: expected a grid to begin here, with a month, repeat or every line"
+  "July 4\nall D\nevery July 5\nall M"       => `8: this grid needs its own title above it, as in "[holiday] Thanksgiving"`
 }
 
 test "a cell is an initial or a dot, and nothing else" {
@@ -99,6 +117,8 @@ test "a day has a fixed form" {
     "1st Fr of May",
     "1st Friday in May",
     "Friday before",
+    "Friday of each month",
+    "Friday before of each month",
     "Day before Easter",
     "Monday after Friday before Easter",
   )

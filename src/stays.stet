@@ -5,12 +5,13 @@ import ./grids { Grid, Marks, Parent, Rank }
 import ./tally { Year }
 
 pub const max_nights = 180
+pub const max_monthly_nights = 7
 
 // The years whose stays can reach a night of the years 1 to 9999.
 pub type StayYear = Int where 0 <= it <= 10_000
 
-// An `all` row is both the odd and the even one.
-pub data Recurrence { start: NamedDay, odd: Marks?, even: Marks? }
+// `starts` has one day, or several for `each month`. An `all` row is both the odd and the even one.
+pub data Recurrence { starts: List<NamedDay>, odd: Marks?, even: Marks? }
 
 // `first` and `last` are the day numbers of its first and last nights.
 data Stay { first: Int, last: Int, row: read Marks }
@@ -21,9 +22,9 @@ fn Recurrence.row_of(self, year: StayYear) -> read Marks? {
   if year % 2 == 1 { @odd } else { @even }
 }
 
-fn Recurrence.stay_of(self, year: StayYear) -> Stay? {
+fn Recurrence.stay_of(self, start: NamedDay, year: StayYear) -> Stay? {
   row = try @row_of(year)
-  first = try @start.in_year(year)
+  first = try start.in_year(year)
   last = first + row.size - 1
   if last - first >= max_nights { fail TooLong { year } }
   Stay { first, last, row }
@@ -32,8 +33,23 @@ fn Recurrence.stay_of(self, year: StayYear) -> Stay? {
 // Tries every year, beginning with `from`, so that a failure names one that's near it.
 pub fn Recurrence.check_lengths(self, from: Year) {
   if (@odd?.size else 0) <= max_nights and (@even?.size else 0) <= max_nights { return }
-  for year in from..=10_000 { _ = @stay_of(year) }
-  for year in 0..from { _ = @stay_of(year) }
+  for start in @starts {
+    for year in from..=10_000 { _ = @stay_of(start, year) }
+    for year in 0..from { _ = @stay_of(start, year) }
+  }
+}
+
+// The stays of this year and of the two beside it.
+fn Recurrence.stays_around(self, year: Year) -> List<Stay> {
+  var stays = List<Stay>()
+  for stay_year in year - 1..year + 2 {
+    for start in @starts {
+      found = @stay_of(start, stay_year) catch _ { panic("the lengths were checked on reading") }
+      if found is some(stay) { stays.push(stay) }
+    }
+  }
+
+  stays
 }
 
 // The grid has the night before the year too, since that decides January 1's handover.
@@ -41,9 +57,7 @@ pub fn Recurrence.draw(self, year: Year, rank: Rank) -> Grid {
   eve = Date { year: year - 1, month: 12, day: 31 }.day_number()
   last_night = Date { year, month: 12, day: 31 }.day_number()
   var marks: List<Parent?> = List.filled(last_night - eve + 1, none)
-  for stay_year in year - 1..=year + 1 {
-    found = @stay_of(stay_year) catch _ { panic("the lengths were checked on reading") }
-    stay = found else continue
+  for stay in @stays_around(year) {
     for day in max(stay.first, eve)..=min(stay.last, last_night) {
       marks[day - eve] = stay.row[(day - stay.first) % stay.row.size]
     }
