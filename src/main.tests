@@ -431,3 +431,13 @@ test "an all row beside an odd one is a mistake" with scenarios {
     }
   })
 }
+
+test "a stay that's too long in a year that isn't counted is a mistake" with scenarios {
+  with_tool(() => {
+    memorial_day = "[holiday] Memorial Day\nevery last Friday of May through May 28\nall D\n"
+    expect run_command("", input: always_maria + memorial_day) == CommandResult {
+      exit_code: 2,
+      stderr: "nights: standard input, line 12: a stay may have 180 nights at most, but the one of 2030 would be longer\n",
+    }
+  })
+}

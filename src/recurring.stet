@@ -11,14 +11,22 @@ import ./weekdays { Weekday }
 pub fn read_recurrence(opening: Line, rows: [Line], preamble: Preamble) -> Recurrence {
   text = opening.rest().lower_ascii()
   words = text.words().list()
-  starts: List<NamedDay> = if is_monthly(words) {
-    read_monthly_days(words, opening)
+  split = words.find("through") else words.size
+  start_words = words[..split]
+  through: NamedDay? = if split < words.size {
+    read_end(start_words, words[split + 1..], opening)
   } else {
-    [read_day(words, opening)]
+    none
   }
 
-  (odd, even) = read_rows(opening, rows, is_monthly(words), preamble)
-  recurrence = Recurrence { starts, odd, even }
+  starts: List<NamedDay> = if is_monthly(start_words) {
+    read_monthly_days(start_words, opening)
+  } else {
+    [read_day(start_words, opening)]
+  }
+
+  (odd, even) = read_rows(opening, rows, is_monthly(start_words), preamble)
+  recurrence = Recurrence { starts, through, odd, even }
   recurrence.check_lengths(preamble.year) catch too_long {
     fail opening.mistake(
       "a stay may have {max_nights} nights at most, but the one of {too_long.year} would be longer"
@@ -26,6 +34,14 @@ pub fn read_recurrence(opening: Line, rows: [Line], preamble: Preamble) -> Recur
   }
 
   recurrence
+}
+
+fn read_end(start_words: [Str], end_words: [Str], line: Line) -> NamedDay {
+  if is_monthly(start_words) or is_monthly(end_words) {
+    fail line.mistake("\"each month\" can't go on either side of \"through\"")
+  }
+
+  read_day(end_words, line)
 }
 
 fn is_monthly(words: [Str]) -> Bool { words is [.., "of", "each", "month"] }

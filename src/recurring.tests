@@ -70,22 +70,25 @@ test "a stay's year is that of the day named, wherever it's moved to" {
 }
 
 test mistake_in {
-  "6th Friday of May\nall D"                 => `6: expected 1st, 2nd, 3rd, 4th, 5th or last, but found "6th"`
-  "1st 3rd Fri of each month\nall D"         => `6: expected 1st, 2nd, 3rd, 4th, 5th or last, but found "1st 3rd"`
-  "1st, Fri of each month\nall D"            => `6: expected 1st, 2nd, 3rd, 4th, 5th or last, but found ""`
-  "1st, 3rd Friday of May\nall D"            => `6: a list of days needs "of each month"`
-  "1st,3rd Friday of May\nall D"             => `6: a list of days needs "of each month"`
-  "1st Fri of each month\nall D D D D D D D" => "no mistake"
+  "May 1 through June 31\nall D"               => "6: June never has a day 31"
+  "1st Fri of each month through May 1\nall D" => `6: "each month" can't go on either side of "through"`
+  "May 1 through 1st Fri of each month\nall D" => `6: "each month" can't go on either side of "through"`
+  "6th Friday of May\nall D"                   => `6: expected 1st, 2nd, 3rd, 4th, 5th or last, but found "6th"`
+  "1st 3rd Fri of each month\nall D"           => `6: expected 1st, 2nd, 3rd, 4th, 5th or last, but found "1st 3rd"`
+  "1st, Fri of each month\nall D"              => `6: expected 1st, 2nd, 3rd, 4th, 5th or last, but found ""`
+  "1st, 3rd Friday of May\nall D"              => `6: a list of days needs "of each month"`
+  "1st,3rd Friday of May\nall D"               => `6: a list of days needs "of each month"`
+  "1st Fri of each month\nall D D D D D D D"   => "no mistake"
   "1st Fri of each month\nodd D\neven D . . . . . . ." => `8: "each month" allows 7 cells at most, but this row has 8`
-  "February 30\nall D"                       => "6: February never has a day 30"
-  "apr 31\nall D"                            => "6: April never has a day 31"
-  "May 0\nall D"                             => "6: May never has a day 0"
-  "July 4"                                   => "6: expected an all, odd or even row on the very next line"
-  "July 4\n\nall D"                          => "6: expected an all, odd or even row on the very next line"
-  "July 4\nD D"                              => "7: expected a row that begins with all, odd or even"
-  "July 4\nodd D\neven"                      => "8: this row has no cells"
-  "July 4\nodd D\n\neven M"                  => "9: expected a grid to begin here, with a month, repeat or every line"
-  "July 4\nall D\nevery July 5\nall M"       => `8: this grid needs its own title above it, as in "[holiday] Thanksgiving"`
+  "February 30\nall D"                         => "6: February never has a day 30"
+  "apr 31\nall D"                              => "6: April never has a day 31"
+  "May 0\nall D"                               => "6: May never has a day 0"
+  "July 4"                                     => "6: expected an all, odd or even row on the very next line"
+  "July 4\n\nall D"                            => "6: expected an all, odd or even row on the very next line"
+  "July 4\nD D"                                => "7: expected a row that begins with all, odd or even"
+  "July 4\nodd D\neven"                        => "8: this row has no cells"
+  "July 4\nodd D\n\neven M"                    => "9: expected a grid to begin here, with a month, repeat or every line"
+  "July 4\nall D\nevery July 5\nall M"         => `8: this grid needs its own title above it, as in "[holiday] Thanksgiving"`
 }
 
 test "a cell is an initial or a dot, and nothing else" {
@@ -117,6 +120,9 @@ test "a day has a fixed form" {
     "1st Fr of May",
     "1st Friday in May",
     "Friday before",
+    "through May 1",
+    "May 1 through",
+    "May 1 through May 2 through May 3",
     "Friday of each month",
     "Friday before of each month",
     "Day before Easter",
@@ -129,4 +135,42 @@ test "a row may give a stay 180 nights, and no more" {
   expect marked("December 31\neven{" .".repeat(179)} D", 2027) == "6/28D"
   expect mistake_in("December 31\nodd D\neven{" D".repeat(181)}")
     == "6: a stay may have 180 nights at most, but the one of 2028 would be longer"
+}
+
+test "with through, the row repeats or is cut short" {
+  expect marked("May 1 THROUGH May 5\nall D . M", 2027) == "5/1D 5/3M 5/4D"
+  expect marked("May 1 through May 2\nall D{" M".repeat(200)}", 2027) == "5/1D 5/2M"
+  expect marked("Feb 29 through Feb 29\nall D M", 2028) == "2/29D"
+}
+
+test "a stay keeps its own row across New Year" {
+  winter = "December 30 through Sunday after January 1\nodd D\neven M"
+  expect marked(winter, 2027) == "1/1M 1/2M 1/3M 12/30D 12/31D"
+  expect marked(winter, 2028) == "1/1D 1/2D 12/30M 12/31M"
+  expect marked(winter, 9999) == "1/1M 1/2M 1/3M 12/30D 12/31D"
+}
+
+test "the last night may be named in the year before the stay's, or the year after" {
+  expect marked("January 1 through Sunday after December 31\nodd D", 2027) == "1/1D 1/2D 1/3D"
+  expect marked("December 24 through Friday before January 1\nall D", 2026) == "12/24D 12/25D"
+}
+
+// The year of the stay that's refused for its length, if one is.
+fn overlong(grid: Str) -> Text {
+  mistake_in(grid)
+    .trim_prefix("6: a stay may have 180 nights at most, but the one of ")
+    .trim_suffix(" would be longer")
+}
+
+test overlong {
+  "last Friday of May through May 28\nall D"         => "2030"
+  "May 2 through May 1\nall D"                       => "2027"
+  "January 1 through June 28\nall D"                 => "no mistake"
+  "January 1 through June 29\nall D"                 => "2028"
+  "January 1 through June 29\nodd D"                 => "no mistake"
+  "January 1 through June 30\nodd ."                 => "2027"
+  "February 1 through February 29\neven D"           => "2030"
+  "February 1 through 5th Friday of February\nall D" => "2027"
+  "March 22 through Easter\nall D"                   => "no mistake"
+  "March 23 through Easter\nall D"                   => "2285"
 }

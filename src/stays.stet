@@ -11,7 +11,7 @@ pub const max_monthly_nights = 7
 pub type StayYear = Int where 0 <= it <= 10_000
 
 // `starts` has one day, or several for `each month`. An `all` row is both the odd and the even one.
-pub data Recurrence { starts: List<NamedDay>, odd: Marks?, even: Marks? }
+pub data Recurrence { starts: List<NamedDay>, through: NamedDay?, odd: Marks?, even: Marks? }
 
 // `first` and `last` are the day numbers of its first and last nights.
 data Stay { first: Int, last: Int, row: read Marks }
@@ -25,14 +25,28 @@ fn Recurrence.row_of(self, year: StayYear) -> read Marks? {
 fn Recurrence.stay_of(self, start: NamedDay, year: StayYear) -> Stay? {
   row = try @row_of(year)
   first = try start.in_year(year)
-  last = first + row.size - 1
+  last = match @through {
+    none => first + row.size - 1
+    some(end) => next_day(end, first, year) else fail TooLong { year }
+  }
+
   if last - first >= max_nights { fail TooLong { year } }
   Stay { first, last, row }
 }
 
+// The first such day on or after the first night of this year's stay. It's none if that's so far
+// off that it belongs to the year after next, or to a later one.
+fn next_day(end: NamedDay, first: Int, year: StayYear) -> Int? {
+  for end_year in year - 1..year + 2 {
+    if end.in_year(end_year) is some(day) and day >= first { return day }
+  }
+
+  none
+}
+
 // Tries every year, beginning with `from`, so that a failure names one that's near it.
 pub fn Recurrence.check_lengths(self, from: Year) {
-  if (@odd?.size else 0) <= max_nights and (@even?.size else 0) <= max_nights { return }
+  if @through is none and max(@odd?.size else 0, @even?.size else 0) <= max_nights { return }
   for start in @starts {
     for year in from..=10_000 { _ = @stay_of(start, year) }
     for year in 0..from { _ = @stay_of(start, year) }
