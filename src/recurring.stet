@@ -3,14 +3,22 @@ import time { Month }
 import unicode
 import ./days { Anchor, NamedDay, Ordinal, Shift, parse_month, parse_weekday }
 import ./grids { Marks, Parent }
-import ./preamble { Preamble }
+import ./preamble { Preamble, parse_year }
 import ./source { Line }
 import ./stays { Recurrence, max_monthly_nights, max_nights }
+import ./tally { Year }
 import ./weekdays { Weekday }
 
 pub fn read_recurrence(opening: Line, rows: [Line], preamble: Preamble) -> Recurrence {
   text = opening.rest().lower_ascii()
-  words = text.words().list()
+  all_words = text.words().list()
+  (until, before_until) = read_limit(all_words, "until", opening)
+  (since, words) = read_limit(before_until, "since", opening)
+  if words.has("since") or words.has("until") { fail not_a_limit(opening) }
+  if (since, until) is (some(first), some(last)) and last < first {
+    fail opening.mistake("until {last} is earlier than since {first}")
+  }
+
   split = words.find("through") else words.size
   start_words = words[..split]
   through: NamedDay? = if split < words.size {
@@ -26,7 +34,15 @@ pub fn read_recurrence(opening: Line, rows: [Line], preamble: Preamble) -> Recur
   }
 
   (odd, even) = read_rows(opening, rows, is_monthly(start_words), preamble)
-  recurrence = Recurrence { starts, through, odd, even }
+  recurrence = Recurrence {
+    starts,
+    through,
+    odd,
+    even,
+    since: since else 0,
+    until: until else 10_000,
+  }
+
   recurrence.check_lengths(preamble.year) catch too_long {
     fail opening.mistake(
       "a stay may have {max_nights} nights at most, but the one of {too_long.year} would be longer"
@@ -34,6 +50,22 @@ pub fn read_recurrence(opening: Line, rows: [Line], preamble: Preamble) -> Recur
   }
 
   recurrence
+}
+
+// Takes this keyword and its year off the end, if they're there.
+fn read_limit(words: [Str], keyword: Str, line: Line) -> (Year?, [Str]) {
+  if words is [.., word, number] and word == keyword {
+    year = parse_year(number) else fail not_a_limit(line)
+    return (year, words[..words.size - 2])
+  }
+
+  (none, words)
+}
+
+fn not_a_limit(line: Line) -> source.Mistake {
+  line.mistake(
+    `the line may end with "since YEAR", "until YEAR" or both, in that order, and a year has four digits`
+  )
 }
 
 fn read_end(start_words: [Str], end_words: [Str], line: Line) -> NamedDay {

@@ -174,3 +174,32 @@ test overlong {
   "March 22 through Easter\nall D"                   => "no mistake"
   "March 23 through Easter\nall D"                   => "2285"
 }
+
+test "since and until keep the stays of their years, and keep them whole" {
+  grid = "December 31 through Jan 1 Since 2027 UNTIL 2028\nodd D\neven M"
+  expect List.filled_by(5, at => marked(grid, 2026 + at))
+    == ["", "12/31D", "1/1D 12/31M", "1/1M", ""]
+  expect marked("Thursday before January 1 since 2028\nall D", 2027) == "12/30D"
+  expect marked("Thursday before January 1 until 2027\nall D", 2027) == ""
+  expect days_of("5th Friday of each month since 2027 until 2027", 2027).ends_with("12/31")
+}
+
+test "a year that's left out has no stay to be too long" {
+  expect overlong("last Friday of May through May 28 since 2027 until 2029\nall D") == "no mistake"
+  expect overlong("last Friday of May through May 28 since 2027 until 2030\nall D") == "2030"
+  expect overlong("last Friday of May through May 28 since 2026 until 2029\nall D") == "2026"
+}
+
+test "since and until have a fixed form" {
+  limits = each(
+    "since",
+    "since 27",
+    "until 0000",
+    "until 2029 since 2028",
+    "since 2027 since 2028",
+    "since 2027 through May 9",
+  )
+  expect mistake_in("May 1 {limits}\nall D").starts_with(`6: the line may end with "since YEAR"`)
+  expect mistake_in("May 1 since 2028 until 2027\nall D")
+    == "6: until 2027 is earlier than since 2028"
+}

@@ -11,7 +11,14 @@ pub const max_monthly_nights = 7
 pub type StayYear = Int where 0 <= it <= 10_000
 
 // `starts` has one day, or several for `each month`. An `all` row is both the odd and the even one.
-pub data Recurrence { starts: List<NamedDay>, through: NamedDay?, odd: Marks?, even: Marks? }
+pub data Recurrence {
+  starts: List<NamedDay>,
+  through: NamedDay?,
+  odd: Marks?,
+  even: Marks?,
+  since: StayYear,
+  until: StayYear,
+}
 
 // `first` and `last` are the day numbers of its first and last nights.
 data Stay { first: Int, last: Int, row: read Marks }
@@ -23,6 +30,7 @@ fn Recurrence.row_of(self, year: StayYear) -> read Marks? {
 }
 
 fn Recurrence.stay_of(self, start: NamedDay, year: StayYear) -> Stay? {
+  if not (@since <= year <= @until) { return none }
   row = try @row_of(year)
   first = try start.in_year(year)
   last = match @through {
