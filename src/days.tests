@@ -1,3 +1,5 @@
+import ./orders { easter_of }
+
 fn easter_date(year: Int) -> Text { "{Date.from_day_number(easter(year))}" }
 
 // These include the earliest and latest dates, and years in which the full moon is moved back.
@@ -13,6 +15,13 @@ test easter_date {
   2049 => "2049-04-18"
   2076 => "2076-04-19"
   2285 => "2285-03-22"
+}
+
+test "Easter agrees with another algorithm in every year" {
+  for year in 0..=9999 {
+    known = easter_of(year)
+    expect Date.from_day_number(easter(year)) == Date { year, month: known.month, day: known.day }
+  }
 }
 
 test "each month starts when the library says, and those just outside its years follow on" {

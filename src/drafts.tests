@@ -1,5 +1,6 @@
 // Generates schedules and draws them as text, for the model in report.tests. It has a calendar of
 // its own, and calls none of the program's code.
+import ./orders { Order }
 
 pub table Mark | initial: Str | person: Str {
   maria        | "M"          | "Maria"
@@ -14,6 +15,7 @@ pub type Style = spaces | bars | tabs
 pub type Shape =
   | month(MonthIndex)
   | rotation(weeks: Weeks, start_week: WeekIndex, delay: Delay?, length: Length?)
+  | recurring(Order)
 
 // Grids reach into the years on either side, so those have to have four digits too.
 pub type ModelYear = Int where 2 <= it <= 9998
@@ -25,6 +27,7 @@ pub type Length = Int where 1 <= it <= 200
 pub type Column = Int where 0 <= it <= 6       // The weekday that the rows begin with. Monday is 0.
 pub type Motif = List<Mark> where it.size > 0  // It's repeated to fill the cells.
 pub type Drafts = List<Draft> where it.size <= 8
+pub type DrawnDraft = Draft where it.shape is not :recurring(_)
 pub type Level = Int where 0 <= it <= 3  // Level 0 is the highest.
 
 pub data Draft {
@@ -85,7 +88,7 @@ pub fn Almanac.new(year: ModelYear) -> Almanac {
   Almanac { year, days }
 }
 
-fn month_length(year: Int, month: Int) -> Int {
+pub fn month_length(year: Int, month: Int) -> Int {
   match month {
     2 if year % 400 == 0 => 29
     2 if year % 100 == 0 => 28
@@ -131,13 +134,28 @@ pub fn Draft.placement(self, almanac: Almanac) -> Placement {
       end = min(first + (length else almanac.days.size), almanac.days.size)
       Placement { start, cell_count: weeks * 7, first, last: end - 1 }
     }
+    :recurring(_) => panic("an every grid has no weeks")
   }
 }
 
-pub fn Draft.marks_the_year(self, almanac: Almanac) -> Bool {
+// Its mark on each of the almanac's days.
+pub fn Draft.marks(self, almanac: Almanac) -> List<Mark> {
+  if @shape is :recurring(order) {
+    drawn = order.mended().draw(almanac.year) else panic("a mended order has no long stay")
+    return almanac.days.map(day => drawn.get(day) else :blank)
+  }
+
   place = @placement(almanac)
+  var marks = List.filled(almanac.days.size, Mark.blank)
   for day in place.first..=place.last {
-    mark = @motif[(day - place.start) % place.cell_count % @motif.size]
+    marks[day] = @motif[(day - place.start) % place.cell_count % @motif.size]
+  }
+
+  marks
+}
+
+pub fn Draft.marks_the_year(self, almanac: Almanac) -> Bool {
+  for day, mark in @marks(almanac) {
     if mark != :blank and almanac.days[day].year == almanac.year { return true }
   }
 
@@ -168,6 +186,8 @@ pub fn Draft.is_cut_off(self, place: Placement, at: Int) -> Bool {
 // The cell at the position `misnumbered` gets the number of the day after it. An initial that's cut
 // off has no number, unless it's at the position `dated`.
 pub fn Draft.text(self, almanac: Almanac, misnumbered: Int? = none, dated: Int? = none) -> Text {
+  if @shape is :recurring(order) { return order.mended().text(almanac.year) }
+
   place = @placement(almanac)
   var text = match @shape {
     :month(_) => "month {almanac.month_title(place.first)}\n"
@@ -176,6 +196,7 @@ pub fn Draft.text(self, almanac: Almanac, misnumbered: Int? = none, dated: Int? 
       through = if length is none { "" } else { " through {almanac.iso(place.last)}" }
       "repeat {weeks} weeks starting {almanac.iso(place.start)}{from}{through}\n"
     }
+    :recurring(_) => panic("an every grid has no weeks")
   }
 
   var cells: List<Text> = List.filled_by(7, at => copy short_names[(@column + at) % 7])

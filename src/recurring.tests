@@ -1,3 +1,5 @@
+import ./drafts { Mark, ModelDay, ModelYear }
+import ./orders { Day, Offset, Order }
 import ./schedule { Schedule }
 import ./tally { Year, nights_of }
 
@@ -202,4 +204,68 @@ test "since and until have a fixed form" {
   expect mistake_in("May 1 {limits}\nall D").starts_with(`6: the line may end with "since YEAR"`)
   expect mistake_in("May 1 since 2028 until 2027\nall D")
     == "6: until 2027 is earlier than since 2028"
+}
+
+// The grid is refused just when the model finds a long stay, and otherwise has the model's marks.
+fn check_order(order: Order, year: ModelYear) {
+  grid = order.text(year).trim_prefix("every ")
+  drawn = order.draw(year) else {
+    expect mistake_in(grid).contains("180 nights")
+    return
+  }
+
+  layer = Schedule.read(top + grid).entries[0].grid_for(year)
+  eve = time.Date { year: year - 1, month: 12, day: 31 }
+  for date in eve.through(time.Date { year, month: 12, day: 31 }) {
+    mark: Mark = match layer.mark_on(date.day_number()) {
+      some(:first) => :maria
+      some(:second) => :david
+      none => :blank
+    }
+
+    expect mark
+      == (drawn.get(ModelDay { year: date.year, month: date.month, day: date.day }) else :blank)
+  }
+}
+
+test "a grid marks the nights that drawing its stays by hand would" (
+  order: Order,
+  year: ModelYear,
+) {
+  set_time_limit(120s)
+  check_order(order.mended(), year)
+}
+
+// The model only sees three years, so these grids are kept to them.
+test "any two days give the model's stays, or one that's too long" (
+  order: Order,
+  end: Day,
+  since: Offset,
+  year: ModelYear,
+) {
+  set_time_limit(120s)
+  mended = order.mended()
+  if mended.start.named is :monthly(..) or end.named is :monthly(..) { return }
+  real_end = Order { ..order, start: end }.mended().start
+  check_order(Order { ..mended, end: real_end, since, until: 1 }, year)
+}
+
+// Generated days are seldom this close to each other, or to New Year.
+test "stays that begin and end around New Year agree with the model" {
+  set_time_limit(120s)
+  days = [
+    Day { move: none, named: :date(12, 31) },
+    Day { move: :after(6), named: :nth(6, 4, 12) },
+    Day { move: :before(3), named: :date(1, 1) },
+    Day { move: none, named: :nth(1, 0, 1) },
+  ]
+  year = each(2, 2027, 2028, 9998)
+  for start in days {
+    for end in days {
+      for offset in -1..=1 {
+        rows: orders.Rows = :both([:maria, :blank], [:david, :david, :maria])
+        check_order(Order { start, end, rows, since: offset, until: offset }, year)
+      }
+    }
+  }
 }

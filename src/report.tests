@@ -1,8 +1,8 @@
 // Compares the reports on generated schedules with a plain model, which paints each grid's marks
 // onto a calendar of its own.
 import ./drafts {
-  Almanac, Column, Draft, Drafts, Level, Mark, ModelYear, Priority, month_names, short_names,
-  write_schedule,
+  Almanac, Column, Draft, Drafts, DrawnDraft, Level, Mark, ModelYear, Priority, month_names,
+  short_names, write_schedule,
 }
 import ./source { Mistake }
 
@@ -20,9 +20,7 @@ data Model {
 fn paint(almanac: Almanac, priority: Priority, drafts: [Draft]) -> List<List<Stroke>> {
   var strokes = List.filled(almanac.days.size, List<Stroke>())
   for grid, draft in drafts {
-    place = draft.placement(almanac)
-    for day in place.first..=place.last {
-      mark = draft.motif[(day - place.start) % place.cell_count % draft.motif.size]
+    for day, mark in draft.marks(almanac) {
       if mark != :blank {
         strokes[day].push(Stroke { grid, level: priority.level_of(draft.kind), mark })
       }
@@ -53,7 +51,8 @@ fn Model.year_days(self) -> List<Int> {
 fn Model.dated(self, day: Int) -> Text { "{short_names[day % 7]} {@almanac.iso(day)}" }
 
 fn Model.month_lines(self, month: time.Month) -> List<Text> {
-  first_column: Column = @drafts.first()?.column else 6
+  first_column: Column =
+    @drafts.first_where(draft => draft.shape is not :recurring(_))?.column else 6
   days = @almanac.days_of(month)
   var lines: List<Text> = [
     @almanac.month_title(days[0]),
@@ -225,7 +224,7 @@ test "crowded schedules agree with the model, in leap years and others" {
 
 test "any number that's one weekday off is a mistake on its row" (
   year: ModelYear,
-  draft: Draft,
+  draft: DrawnDraft,
   choice: u8,
 ) {
   almanac = Almanac(year)

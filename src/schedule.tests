@@ -1,4 +1,4 @@
-import ./drafts { Almanac, Draft, Drafts, ModelYear, Priority, write_schedule }
+import ./drafts { Almanac, Draft, Drafts, DrawnDraft, ModelYear, Priority, write_schedule }
 import ./source { Mistake }
 
 // The lines that follow these are numbered from 5.
@@ -191,7 +191,12 @@ type Slip = left_out | repeated | commented_out | blank_line_above
 
 // Each of these would move the rows below it by a week, and a grid needn't have numbers to show
 // that.
-test "a slip of a whole row is a mistake" (year: ModelYear, draft: Draft, choice: u8, slip: Slip) {
+test "a slip of a whole row is a mistake" (
+  year: ModelYear,
+  draft: DrawnDraft,
+  choice: u8,
+  slip: Slip,
+) {
   almanac = Almanac(year)
   (text, line_numbers) = write_schedule(almanac, Priority { levels: [0, 1, 2, 3] }, [draft])
   var lines: List<Text> = text.lines().map(line => copy line)
