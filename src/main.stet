@@ -1,10 +1,11 @@
-// nights [FILE] [--year YEAR]
+// nights [FILE] [--year YEAR] [--through YEAR]
 import cli
 import io
 import system
 import ./preamble { parse_year }
 import ./report { Report }
 import ./schedule { Schedule }
+import ./summary { Summary, max_years_after }
 import ./tally { Year }
 
 const exit_unresolved: u8 = 1
@@ -16,9 +17,13 @@ const exit_lost_output: u8 = 3
 data Options {
   file: cli.File?,
   year: FourDigitYear?,  // count this year in place of the schedule's own (0001 to 9999)
+  // print just the overnights, for each year up to this one (at most 30 more)
+  through: FourDigitYear?,
 }
 
-Options is cli.Cli { file as "FILE", year as "--year YEAR" }
+Options is cli.Cli {
+  file as "FILE", year as "--year YEAR", through as "--through YEAR"
+}
 
 // A year on the command line is written as it is in the file.
 data FourDigitYear { number: Year }
@@ -31,11 +36,15 @@ FourDigitYear is FromText {
   fn read(text: Str) -> FourDigitYear? { FourDigitYear { number: try parse_year(text) } }
 }
 
-// Whatever is wrong with the year, even that it's missing, the message says what's needed.
+// Whatever is wrong with a year, even that it's missing, the message says what's needed.
 fn reworded(take e: cli.Error) -> cli.Error {
   is_bad_value = e.reason is :invalid | :missing_value | :value_starts_with_dash
-  if not (is_bad_value and e.name.unquoted() == "--year") { return e }
-  cli.invalid("nights", "--year needs four digits, from 0001 to 9999")
+  if not is_bad_value { return e }
+  match e.name.unquoted()[..] {
+    "--year" => cli.invalid("nights", "--year needs four digits, from 0001 to 9999")
+    "--through" => cli.invalid("nights", "--through needs four digits, from 0001 to 9999")
+    else => e
+  }
 }
 
 fn complain(exit_code: u8, message: Str) -> u8 {
@@ -46,6 +55,18 @@ fn print(text: Str) {
   claim if succeeds { io.printed() == text.bytes and io.with_stdout never failed }
 
   io.with_stdout(add => add(text))
+}
+
+// Prints a report and then its warnings, and gives the exit code.
+fn finish(text: Str, warnings: [Text], unresolved: Size) -> u8 {
+  print(text) catch e {
+    return complain(exit_lost_output, "the output is incomplete: {e}")
+  }
+
+  for warning in warnings { Log.line("nights: warning: {system.unquoted_line(warning)}") }
+
+  if unresolved == 0 { return 0 }
+  complain(exit_unresolved, "{unresolved.with_noun("night is", "nights are")} unresolved")
 }
 
 fn main() -> u8 {
@@ -88,14 +109,19 @@ fn main() -> u8 {
     return complain(exit_bad_input, "{place}: {mistake.explained(text)}")
   }
 
-  report = Report.new(schedule, options.year?.number else schedule.preamble.year)
-  print(report.text()) catch e {
-    return complain(exit_lost_output, "the output is incomplete: {e}")
+  year = options.year?.number else schedule.preamble.year
+  last_year = options.through?.number else {
+    report = Report.new(schedule, year)
+    return finish(report.text(), report.warnings(), report.unresolved_count())
   }
 
-  for warning in report.warnings() { Log.line("nights: warning: {system.unquoted_line(warning)}") }
+  if not (year <= last_year <= year + max_years_after) {
+    return complain(
+      exit_bad_input,
+      "--through needs a year from {year.zero_pad(4)} to {max_years_after} years after it",
+    )
+  }
 
-  unresolved = report.unresolved_count()
-  if unresolved == 0 { return 0 }
-  complain(exit_unresolved, "{unresolved.with_noun("night is", "nights are")} unresolved")
+  summary = Summary.new(schedule, year, last_year)
+  finish(summary.text(), summary.warnings(), summary.unresolved_count())
 }

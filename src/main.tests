@@ -308,8 +308,9 @@ test "--year 27 doesn't count the year 27" with scenarios {
   })
 }
 
-test "--year takes four digits and nothing else" with scenarios {
+test "--year and --through take four digits and nothing else" with scenarios {
   with_tool(() => {
+    option = each("--year", "--through")
     year = each(
       "",
       "7",
@@ -326,8 +327,8 @@ test "--year takes four digits and nothing else" with scenarios {
       "２０２７",
       "٢٧",
     )
-    expect run_command("family.txt --year{each(" ", "=")}{year}")
-      == CommandResult { exit_code: 2, stderr: needs_four_digits }
+    expect run_command("family.txt {option}{each(" ", "=")}{year}")
+      == CommandResult { exit_code: 2, stderr: needs_four_digits.replace("--year", option) }
   })
 }
 
@@ -438,6 +439,67 @@ test "a stay that's too long in a year that isn't counted is a mistake" with sce
     expect run_command("", input: always_maria + memorial_day) == CommandResult {
       exit_code: 2,
       stderr: "nights: standard input, line 12: a stay may have 180 nights at most, but the one of 2030 would be longer\n",
+    }
+  })
+}
+
+test "--through lists the unresolved nights of all its years, and the grids that are in none"
+    with scenarios {
+  june = """
+    [holiday] Father's Day
+    every 3rd Sunday of June
+    all D
+
+    [holiday] Maria's birthday
+    every June 18
+    all M
+
+    [holiday] Ski trip
+    every February 10 since 2031
+    all D D D
+    """
+  with_tool(() => {
+    result = run_command("--through 2029", input: always_maria + june)
+    expect result.exit_code == 1
+    expect result.stdout == """
+      Overnights for 2027 through 2029
+
+      Overnights  Maria  David  Unresolved  Nights
+      2027          364      1           0     365
+      2028          365      0           1     366
+      2029          364      1           0     365
+      Total        1093      2           1    1096
+      Average     364.3    0.7         0.3   365.3
+      Share       99.7%   0.2%        0.1%
+
+      Unresolved nights: 1
+      Sun 2028-06-18  grids of equal priority conflict
+        Father's Day (line 12) says David
+        Maria's birthday (line 16) says Maria
+
+      """
+    expect result.stderr == """
+      nights: warning: [holiday] Ski trip (line 20) marks no night of 2027 through 2029
+      nights: 1 night is unresolved
+
+      """
+  })
+}
+
+test "--through goes from the counted year to 30 years after it" with scenarios {
+  with_tool(() => {
+    (option, first) = each(("", 2027), ("--year 2028", 2028), ("--year 9968", 9968))
+    after = each(-1, 0, 30, 31)
+    result = run_command("{option} --through {first + after}".trim(), input: always_maria)
+    if 0 <= after <= 30 {
+      expect result.exit_code == 0 and result.stderr == ""
+      expect result.stdout.starts_with("Overnights for {first} through {first + after}\n")
+      expect result.stdout.lines().size == after + 9
+    } else {
+      expect result == CommandResult {
+        exit_code: 2,
+        stderr: "nights: --through needs a year from {first} to 30 years after it\n",
+      }
     }
   })
 }

@@ -3,6 +3,7 @@ import time { Date }
 import unicode
 import ./grids { Grid, Parent }
 import ./nights { top_grids }
+import ./preamble { Preamble }
 import ./schedule { Entry, Schedule }
 import ./tally { Night, Totals, Year, handovers_of, nights_of, opening_parent, totals_of }
 import ./weekdays { weekday_name }
@@ -21,10 +22,12 @@ pub fn Report.new(schedule: Schedule, year: Year) -> Report {
   Report { schedule, year, nights: nights_of(layers, year), layers }
 }
 
+pub fn Report.totals(self) -> Totals { totals_of(@nights) }
+
 pub fn Report.unresolved_count(self) -> Size {
   claim result == @nights.count(night => night.outcome is not :assigned(_))
 
-  totals_of(@nights).unresolved
+  @totals().unresolved
 }
 
 pub fn Report.text(self) -> Text {
@@ -39,7 +42,7 @@ pub fn Report.text(self) -> Text {
   [
     "Parenting calendar for {@year}\n{calendar.draw(@nights, @schedule.preamble, first_column)}",
     @overnights(),
-    @unresolved(),
+    unresolved_list(@unresolved_count(), @unresolved_lines()),
     @handovers(),
     @grid_summary(),
   ].join("\n")
@@ -50,32 +53,45 @@ fn Report.overnights(self) -> Text {
     label == "Total" and totals == totals_of(@nights)
   }
 
-  preamble = @schedule.preamble
-  var rows: List<List<Text>> = [
-    ["Overnights", preamble.first.name, preamble.second.name, "Unresolved", "Nights"],
-  ]
+  var rows = List<List<Text>>()
   for index, month in time.month_names {
     rows.push(totals_row(month, totals_of(@nights.filter(night => night.date.month == index + 1))))
   }
 
-  totals = totals_of(@nights)
+  totals = @totals()
   rows.push(totals_row("Total", totals))
-  rows.push(["Share", @share(totals.first), @share(totals.second), @share(totals.unresolved)])
+  rows.push(share_row(totals))
+  overnights_table(@schedule.preamble, rows)
+}
+
+pub fn overnights_table(preamble: Preamble, take rows: List<List<Text>>) -> Text {
+  rows.insert(0, ["Overnights", preamble.first.name, preamble.second.name, "Unresolved", "Nights"])
   unicode.format_table(rows, [:left, :right, :right, :right, :right])
 }
 
-fn totals_row(label: Str, totals: Totals) -> List<Text> {
-  sum = totals.first + totals.second + totals.unresolved
-  [label, "{totals.first}", "{totals.second}", "{totals.unresolved}", "{sum}"]
+pub fn totals_row(label: Str, totals: Totals) -> List<Text> {
+  [label, "{totals.first}", "{totals.second}", "{totals.unresolved}", "{totals.nights()}"]
 }
 
-fn Report.share(self, count: Size) -> Text {
-  percent = Percent.from_ratio(100 * count, @nights.size, :half_up) else panic("a year has nights")
+pub fn share_row(totals: Totals) -> List<Text> {
+  nights = totals.nights()
+  [
+    "Share",
+    share(totals.first, nights),
+    share(totals.second, nights),
+    share(totals.unresolved, nights),
+  ]
+}
+
+fn share(count: Size, nights: Int) -> Text {
+  percent = Percent.from_ratio(100 * count, nights, :half_up) else panic("a year has nights")
   "{percent}%"
 }
 
-fn Report.unresolved(self) -> Text {
-  var text = "Unresolved nights: {@unresolved_count()}\n"
+pub fn unresolved_list(count: Size, lines: Str) -> Text { "Unresolved nights: {count}\n{lines}" }
+
+pub fn Report.unresolved_lines(self) -> Text {
+  var text = ""
   for night in @nights {
     match night.outcome {
       :assigned(_) => {}
@@ -150,12 +166,20 @@ fn Report.grid_summary(self) -> Text {
 pub fn Report.warnings(self) -> List<Text> {
   var warnings = List<Text>()
   for at, entry in @schedule.entries {
-    if @nights.all(night => @layers[at].mark_on(night.date.day_number()) is none) {
-      warnings.push("{entry.title.heading()} (line {entry.line}) marks no night of {@year}")
-    }
+    if not @is_marked_by(at) { warnings.push(warning(entry, "{@year}")) }
   }
 
   warnings
+}
+
+// Whether the grid at this position in the file marks any night of the year.
+pub fn Report.is_marked_by(self, at: Size) -> Bool {
+  grid = @layers[at]
+  @nights.any(night => grid.mark_on(night.date.day_number()) is not none)
+}
+
+pub fn warning(entry: Entry, period: Str) -> Text {
+  "{entry.title.heading()} (line {entry.line}) marks no night of {period}"
 }
 
 fn Report.name_of(self, side: Parent?) -> Text {

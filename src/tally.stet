@@ -31,6 +31,8 @@ pub fn nights_of(layers: [Grid], year: Year) -> List<Night> {
 
 pub data Totals { first: Size, second: Size, unresolved: Size }
 
+pub fn Totals.nights(self) -> Int { @first + @second + @unresolved }
+
 pub fn totals_of(span: [Night]) -> Totals {
   claim result.first + result.second + result.unresolved == span.size
   claim result.first == span.count(night => night.outcome == :assigned(:first))

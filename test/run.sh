@@ -44,6 +44,9 @@ for year in 2026 2027; do
   fi
 done
 
+expect_exit 3 without_stdout "$PROGRAM" family.txt --year 2028 --through 2030
+test "$(grep -c warning err)" = 0
+
 expect_exit 2 "$PROGRAM" missing
 expect_text err 'no such file or folder'
 

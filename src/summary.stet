@@ -1,0 +1,85 @@
+// Adds up several years, for --through. Each year's numbers come from that year's own report.
+import ./report { Report, overnights_table, totals_row, share_row, unresolved_list, warning }
+import ./schedule { Schedule }
+import ./tally { Totals, Year }
+
+pub const max_years_after = 30
+
+type Average = Decimal(1)
+
+// `is_used` says of each grid whether it marks a night of any of the years.
+pub type Summary {
+  schedule: read Schedule,
+  first_year: Year,
+  last_year: Year,
+  years: List<Totals>,
+  unresolved_lines: Text,
+  is_used: List<Bool>,
+}
+
+pub fn Summary.new(schedule: Schedule, first_year: Year, last_year: Year) -> Summary {
+  require first_year <= last_year
+
+  var years = List<Totals>(), unresolved_lines = ""
+  var is_used = List.filled(schedule.entries.size, false)
+  for year in first_year..last_year + 1 {
+    report = Report.new(schedule, year)
+    years.push(report.totals())
+    unresolved_lines.add(report.unresolved_lines())
+    for at in 0..is_used.size { is_used[at] = is_used[at] or report.is_marked_by(at) }
+  }
+
+  Summary { schedule, first_year, last_year, years, unresolved_lines, is_used }
+}
+
+fn Summary.totals(self) -> Totals {
+  Totals {
+    first: @years.sum(year => year.first),
+    second: @years.sum(year => year.second),
+    unresolved: @years.sum(year => year.unresolved),
+  }
+}
+
+pub fn Summary.unresolved_count(self) -> Size { @totals().unresolved }
+
+fn Summary.period(self) -> Text { "{@first_year} through {@last_year}" }
+
+pub fn Summary.text(self) -> Text {
+  [
+    "Overnights for {@period()}\n",
+    @overnights(),
+    unresolved_list(@unresolved_count(), @unresolved_lines),
+  ].join("\n")
+}
+
+fn Summary.overnights(self) -> Text {
+  var rows = List<List<Text>>()
+  for at, year in @years { rows.push(totals_row("{@first_year + at}", year)) }
+
+  totals = @totals()
+  rows.push(totals_row("Total", totals))
+  rows.push([
+    "Average",
+    @average(totals.first),
+    @average(totals.second),
+    @average(totals.unresolved),
+    @average(totals.nights()),
+  ])
+  rows.push(share_row(totals))
+  overnights_table(@schedule.preamble, rows)
+}
+
+fn Summary.average(self, count: Int) -> Text {
+  average = Average.from_ratio(count, @years.size, :half_up) else panic("there's at least one year")
+  "{average}"
+}
+
+// One for each grid that's left out of all the years, in the file's order.
+pub fn Summary.warnings(self) -> List<Text> {
+  var warnings = List<Text>()
+  for at, entry in @schedule.entries {
+    if not @is_used[at] { warnings.push(warning(entry, @period())) }
+  }
+
+  warnings
+}
