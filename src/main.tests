@@ -503,3 +503,85 @@ test "--through goes from the counted year to 30 years after it" with scenarios 
     }
   })
 }
+
+const holidays: Str = embed "../examples/holidays.txt"
+const holidays_2027: Str = embed "golden/holidays-2027.txt"
+const holidays_2028: Str = embed "golden/holidays-2028.txt"
+const seasons_2027: Str = embed "golden/seasons-2027.txt"
+
+test "one schedule of holidays serves an odd year and an even one" with scenarios {
+  with_tool(() => {
+    expect run_command("", input: holidays) == CommandResult {
+      exit_code: 0,
+      stdout: holidays_2027,
+      stderr: "nights: warning: [holiday] Memorial Day (line 26) marks no night of 2027\n",
+    }
+
+    expect run_command("--year 2028", input: holidays)
+      == CommandResult { exit_code: 0, stdout: holidays_2028 }
+  })
+}
+
+test "--through averages the years, and rounds halves up" with scenarios {
+  more = """
+    [holiday] Leap birthday
+    every February 29
+    all D
+
+    [break] Longer autumn visit
+    every Monday after 1st Monday of October since 2028 until 2029
+    all D D . D
+    """
+  expected = """
+    Overnights for 2027 through 2030
+
+    Overnights  Maria  David  Unresolved  Nights
+    2027          276     89           0     365
+    2028          273     93           0     366
+    2029          275     90           0     365
+    2030          274     91           0     365
+    Total        1098    363           0    1461
+    Average     274.5   90.8         0.0   365.3
+    Share       75.2%  24.8%        0.0%
+
+    Unresolved nights: 0
+
+    """
+  with_tool(() => {
+    expect run_command("--through 2030", input: "{holidays}\n{more}")
+      == CommandResult { exit_code: 0, stdout: expected }
+  })
+}
+
+test "a schedule can be made of every grids alone" with scenarios {
+  seasons = """
+    year 2027
+    parent M Maria
+    parent D David
+    priority holiday > break > weekend > regular
+
+    [regular] Spring
+    every January 1 through April 30
+    all M
+
+    [regular] Summer
+    every May 1 through August 31
+    all D
+
+    [regular] Autumn
+    every September 1 through December 31
+    all M
+
+    [holiday] New Year
+    every Thursday before January 1
+    odd  D D D D D
+    even M . M D
+
+    [weekend] Month's end
+    every 5th, last Saturday of each month until 2027
+    odd D
+    """
+  with_tool(() => {
+    expect run_command("", input: seasons) == CommandResult { exit_code: 0, stdout: seasons_2027 }
+  })
+}
