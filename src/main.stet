@@ -5,7 +5,7 @@ import system
 import ./preamble { parse_year }
 import ./report { Report }
 import ./schedule { Schedule }
-import ./summary { Summary, max_years_after }
+import ./summary { Summary, is_in_range, max_years_after }
 import ./tally { Year }
 
 const exit_unresolved: u8 = 1
@@ -59,6 +59,8 @@ fn print(text: Str) {
 
 // Prints a report and then its warnings, and gives the exit code.
 fn finish(text: Str, warnings: [Text], unresolved: Size) -> u8 {
+  claim after print(_) returned _ { result == min(unresolved, 1) }
+
   print(text) catch e {
     return complain(exit_lost_output, "the output is incomplete: {e}")
   }
@@ -73,23 +75,60 @@ fn main() -> u8 {
   // Nothing is counted from a schedule that has a mistake.
   claim if Schedule.read failed _ { result == 2 and print never called }
 
-  // What's printed is the report on the schedule that was read, for the year that was asked for.
+  // What's printed is the report on the schedule that was read, for the years that were asked for.
   claim before Report.new(counted, year) {
     last Schedule.read returned schedule
       and identical(counted, schedule)
       and any cli.read<Options>(_, _, _, _, _) returned options {
-        year == (options.year?.number else schedule.preamble.year)
+        options.through is not none or year == (options.year?.number else schedule.preamble.year)
       }
   }
 
-  claim before print(text) { last Report.text returned written and text == written }
-  claim never uses Stdout except [print, cli.read, cli.report]
+  claim before Summary.new(counted, first, final) {
+    last Schedule.read returned schedule
+      and identical(counted, schedule)
+      and any cli.read<Options>(_, _, _, _, _) returned options {
+        first == (options.year?.number else schedule.preamble.year)
+          and options.through?.number == final
+          and first <= final <= first + 30
+      }
+  }
 
-  // Once a schedule is accepted, the exit code is 3 unless its report was written.
-  claim after Schedule.read(_) returned _ { print called }
+  claim before print(text) {
+    any cli.read<Options>(_, _, _, _, _) returned options {
+      if options.through is none {
+        last Report.text returned written and text == written
+      } else {
+        last Summary.text returned written and text == written
+      }
+    }
+  }
+
+  claim never uses Stdout except [print, cli.read, cli.report]
+  claim never uses Stdout except [finish, cli.read, cli.report]
+
+  // Once a schedule is accepted, the exit code is 3 unless its report was written, or 2 if
+  // --through is out of range.
+  claim after Schedule.read(_) returned _ { print called or is_in_range returned false }
+  claim if is_in_range returned false { result == 2 and print never called }
+  claim before is_in_range(first, final) {
+    last Schedule.read returned schedule and any cli.read<Options>(_, _, _, _, _) returned options {
+      first == (options.year?.number else schedule.preamble.year)
+        and options.through?.number == final
+    }
+  }
+
   claim if print failed _ { result == 3 }
-  claim after print(_) returned _ {
-    last Report.unresolved_count returned count and result == min(count, 1)
+  claim after finish(_, _, _) returned exit_code { result == exit_code }
+
+  claim before finish(_, _, unresolved) {
+    any cli.read<Options>(_, _, _, _, _) returned options {
+      if options.through is none {
+        last Report.unresolved_count returned count and unresolved == count
+      } else {
+        last Summary.unresolved_count returned count and unresolved == count
+      }
+    }
   }
 
   // Once the options are accepted, the exit code is never 0 or 1 unless a report was written.
@@ -115,7 +154,7 @@ fn main() -> u8 {
     return finish(report.text(), report.warnings(), report.unresolved_count())
   }
 
-  if not (year <= last_year <= year + max_years_after) {
+  if not is_in_range(year, last_year) {
     return complain(
       exit_bad_input,
       "--through needs a year from {year.zero_pad(4)} to {max_years_after} years after it",

@@ -5,11 +5,17 @@ import ./days { Anchor, NamedDay, Ordinal, Shift, parse_month, parse_weekday }
 import ./grids { Marks, Parent }
 import ./preamble { Preamble, parse_year }
 import ./source { Line }
-import ./stays { Recurrence, max_monthly_nights, max_nights }
+import ./stays { Recurrence, StayYear, max_monthly_nights, max_nights }
 import ./tally { Year }
 import ./weekdays { Weekday }
 
 pub fn read_recurrence(opening: Line, rows: [Line], preamble: Preamble) -> Recurrence {
+  claim if succeeds {
+    every start in result.starts {
+      every year: StayYear { not result.is_too_long(start, year) }
+    }
+  }
+
   text = opening.rest().lower_ascii()
   all_words = text.words().list()
   (until, before_until) = read_limit(all_words, "until", opening)

@@ -12,13 +12,16 @@ import ./calendar
 type Percent = Decimal(1)
 
 pub type Report { schedule: read Schedule, year: Year, layers: List<Grid>, nights: List<Night> }
-  claim @layers == @schedule.entries.map(entry => entry.grid_for(@year))
+  claim known_layers(@schedule, @year) == @layers
   claim @nights == nights_of(@layers, @year)
+
+// It's optional only so that a claim can call it, since drawing an unchecked grid could panic.
+fn known_layers(schedule: Schedule, year: Year) -> List<Grid>? { schedule.layers(year) }
 
 pub fn Report.new(schedule: Schedule, year: Year) -> Report {
   claim identical(result.schedule, schedule) and result.year == year
 
-  layers = schedule.entries.map(entry => entry.grid_for(year))
+  layers = schedule.layers(year)
   Report { schedule, year, nights: nights_of(layers, year), layers }
 }
 

@@ -15,6 +15,13 @@ import ./weekdays { Weekday }
 
 pub data Schedule { preamble: Preamble, entries: List<Entry> }
 
+pub fn Schedule.layers(self, year: Year) -> List<Grid> {
+  claim result.size == @entries.size
+  claim every at, entry in @entries { result[at] == entry.grid_for(year) }
+
+  @entries.map(entry => entry.grid_for(year))
+}
+
 // A grid, and how to show a reader which one it is.
 pub data Entry { title: Title, line: Int, form: Form }
 
@@ -23,6 +30,10 @@ pub type Form = drawn(grid: Grid, first_column: Weekday) | recurring(Recurrence)
 // A grid that has this one's marks for the year, and for the night before it.
 pub fn Entry.grid_for(self, year: Year) -> Grid {
   claim if has_title_rank(self) { result.rank == @title.rank }
+  claim match @form {
+    :drawn(grid, _) => result == grid
+    :recurring(recurrence) => result == recurrence.draw(year, @title.rank)
+  }
 
   match @form {
     :drawn(grid, _) => grid

@@ -5,6 +5,12 @@ import ./tally { Totals, Year }
 
 pub const max_years_after = 30
 
+pub fn is_in_range(first_year: Year, last_year: Year) -> Bool {
+  claim result == (0 <= last_year - first_year <= 30)
+
+  first_year <= last_year <= first_year + max_years_after
+}
+
 type Average = Decimal(1)
 
 // `is_used` says of each grid whether it marks a night of any of the years.
@@ -16,9 +22,15 @@ pub type Summary {
   unresolved_lines: Text,
   is_used: List<Bool>,
 }
+  claim @years.size == @last_year - @first_year + 1
+
+  // Each year's numbers are those of the Total row in its own report.
+  claim every at, totals in @years { totals == Report.new(@schedule, @first_year + at).totals() }
 
 pub fn Summary.new(schedule: Schedule, first_year: Year, last_year: Year) -> Summary {
   require first_year <= last_year
+  claim identical(result.schedule, schedule)
+  claim result.first_year == first_year and result.last_year == last_year
 
   var years = List<Totals>(), unresolved_lines = ""
   var is_used = List.filled(schedule.entries.size, false)
@@ -40,7 +52,11 @@ fn Summary.totals(self) -> Totals {
   }
 }
 
-pub fn Summary.unresolved_count(self) -> Size { @totals().unresolved }
+pub fn Summary.unresolved_count(self) -> Size {
+  claim result == @years.sum(year => year.unresolved)
+
+  @totals().unresolved
+}
 
 fn Summary.period(self) -> Text { "{@first_year} through {@last_year}" }
 
@@ -53,6 +69,10 @@ pub fn Summary.text(self) -> Text {
 }
 
 fn Summary.overnights(self) -> Text {
+  claim before overnights_table(_, table) {
+    every at, year in @years { table[at] == totals_row("{@first_year + at}", year) }
+  }
+
   var rows = List<List<Text>>()
   for at, year in @years { rows.push(totals_row("{@first_year + at}", year)) }
 
