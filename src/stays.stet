@@ -166,7 +166,6 @@ proof fn pair_is_apart(
   }
 
   if recurrence.starts.size == 1 {
-    prove one == other
     years_are_apart(one, year, other_year)
     years_are_apart(one, other_year, year)
   } else {
@@ -181,10 +180,7 @@ fn Recurrence.stays_around(self, year: Year) -> List<Stay> {
 
   var stays = List<Stay>()
   for stay_year in year - 1..year + 2 {
-    invariant every earlier in year - 1..stay_year { @are_listed(@starts, earlier, stays) }
-
     for at, start in @starts {
-      invariant every earlier in year - 1..stay_year { @are_listed(@starts, earlier, stays) }
       invariant @are_listed(@starts[..at], stay_year, stays)
 
       found = @stay_of(start, stay_year) catch _ { panic("the lengths were checked on reading") }
@@ -213,18 +209,8 @@ fn paint(stays: [Stay], first: DayNumber, last: DayNumber) -> Marks {
   claim every at, mark in result { mark is none or is_covered(stays, first + at) }
 
   var marks: List<Parent?> = List.filled(last - first + 1, none)
-  for done, stay in stays {
-    invariant are_painted(stays[..done], first, marks)
-    invariant every at, mark in marks { mark is none or is_covered(stays, first + at) }
-
-    from = max(stay.first, first)
-    for day in from..min(stay.last, last) + 1 {
-      invariant are_painted(stays[..done], first, marks)
-      invariant every at, mark in marks { mark is none or is_covered(stays, first + at) }
-      invariant every at, mark in marks {
-        if from <= first + at < day { mark == cell_on(stay, first + at) }
-      }
-
+  for stay in stays {
+    for day in max(stay.first, first)..min(stay.last, last) + 1 {
       marks[day - first] = stay.row[(day - stay.first) % stay.row.size]
     }
   }
@@ -286,7 +272,6 @@ pub fn Recurrence.draw(self, year: Year, rank: Rank) -> Grid {
     stays_never_overlap(self, a, b)
   }
 
-  prove new_year(year) == eve + 1 and new_year(year + 1) == last_night + 1
   prove every start in @starts {
     every stay_year: StayYear {
       if @stay_of(start, stay_year) returns some(stay)
