@@ -32,7 +32,7 @@
 - A dash isn't a cell of an `every` grid, since `M - D` could be read as a range.
 - A list such as `1st, 3rd` needs its commas. A month or a weekday may be cut to any length from three letters, as in `Sept` or `Thurs`.
 - A day that exists but never gets a stay, such as February 29 with only an `odd` row, isn't a mistake. Its grid gets the usual warning.
-- A stay that's too long is reported at its `every` line, with the first year in which it's too long, looking from the schedule's own year on and then at earlier ones.
+- A stay that's too long is reported at its `every` line, with the first such year from the schedule's own on, or else the latest one before it.
 - Today's calendar and its rule for Easter are used for all years. A stay of the year 0 or 10000 counts where it reaches into 0001 or 9999.
 - `--through` may name the counted year itself. Its range is checked after the schedule is read, so a mistake in the schedule is reported first.
 - Only LF and CR LF end a line. Text after another kind of break, such as a lone CR or a word processor's soft break, is an error, even in a comment. A line may begin with a page break.

@@ -190,6 +190,7 @@ test "a year that's left out has no stay to be too long" {
   expect overlong("last Friday of May through May 28 since 2027 until 2029\nall D") == "no mistake"
   expect overlong("last Friday of May through May 28 since 2027 until 2030\nall D") == "2030"
   expect overlong("last Friday of May through May 28 since 2026 until 2029\nall D") == "2026"
+  expect overlong("May 2 through May 1 until 2020\nall D") == "2020"
 }
 
 test "since and until have a fixed form" {

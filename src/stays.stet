@@ -119,7 +119,7 @@ pub fn Recurrence.check_lengths(self, from: Year) {
   if @through is none and longest(@odd, @even) <= max_nights { return }
   for start in @starts {
     for year in from..=10_000 { _ = @stay_of(start, year) }
-    for year in 0..from { _ = @stay_of(start, year) }
+    for year in reverse 0..from { _ = @stay_of(start, year) }
   }
 }
 
