@@ -34,3 +34,16 @@ awk -v top="$top" 'BEGIN {
 }' > long.txt
 "$PROGRAM" long.txt --year 9999 > out
 grep -q '^Handovers: 52$' out
+
+# 2,000 grids come back every year, and are counted for the last 31 years there are. Each of those
+# with `through` has its length checked in every year.
+awk -v top="$top" 'BEGIN {
+  print top
+  for (i = 1; i <= 1000; i++) {
+    print "[regular] Weeks " i "\nevery 1st, 2nd, 3rd, 4th, 5th, last Fri of each month"
+    print "all M M M M M M M"
+    print "[holiday] Winter " i "\nevery December 26 through January 4\nall D"
+  }
+}' > yearly.txt
+"$PROGRAM" yearly.txt --year 9969 --through 9999 > out
+grep -Eq '^Total +11012 +310 +0 +11322$' out
