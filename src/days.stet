@@ -63,6 +63,11 @@ pub fn Anchor.in_year(self, year: AnyYear) -> Int? {
   }
 
   claim if self is :nth(_, weekday, _) and result is some(day) { falls_on(day, weekday) }
+  claim if self is :nth(ordinal, weekday, month) {
+    result == nth_weekday(ordinal, weekday, month, year)
+  }
+
+  claim if self == :easter { result == easter(year) }
 
   match self {
     :date(month, day) => {
