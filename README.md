@@ -5,6 +5,7 @@
     stet build -o tmp/nights
     tmp/nights examples/family.txt
     tmp/nights examples/family.txt --year 2028
+    tmp/nights examples/holidays.txt --through 2030
 
 With no file, it reads standard input. `--year` takes exactly four digits, from 0001 to 9999. It exits with:
 - 0 if every night has a parent.
@@ -15,6 +16,27 @@ With no file, it reads standard input. `--year` takes exactly four digits, from 
 After the report, each grid that marks no night of the counted year gets a warning on standard error, which doesn't change the exit code:
 
     nights: warning: [holiday] Easter (line 29) marks no night of 2028
+
+## Several years
+
+`--through YEAR` takes four digits, from the counted year to 30 years after it. In place of the report, it prints each year's overnights and their total, average and shares, and then the unresolved nights of all those years:
+
+```
+Overnights for 2027 through 2030
+
+Overnights  Maria  David  Unresolved  Nights
+2027          276     89           0     365
+2028          277     89           0     366
+2029          278     87           0     365
+2030          274     91           0     365
+Total        1105    356           0    1461
+Average     276.3   89.0         0.0   365.3
+Share       75.6%  24.4%        0.0%
+
+Unresolved nights: 0
+```
+
+Each year's row is the Total of that year's own report. Averages are rounded to a tenth, with halves going up. It exits with 1 if any of the years has an unresolved night. Only a grid that marks no night in any of them gets a warning, which ends "marks no night of 2027 through 2030".
 
 ## Writing a schedule
 
@@ -44,7 +66,7 @@ Sun Mon Tue Wed Thu Fri Sat
 
 **The top** gives the year, each parent's initial and name, and the kinds of grid from the highest priority to the lowest. The kinds are your own words, and `=` makes two equal, as in `birthday = holiday > regular`. A line that begins with `#` is a comment. To leave a grid out, put `#` before its title and each of its lines.
 
-**A title**, `[kind] Name`, goes above each grid, and a grid without its own is a mistake. Titles may repeat, so a break that crosses months gives the same title twice. A grid is one of these lines, then the seven weekdays starting from any of them, then a row for each week:
+**A title**, `[kind] Name`, goes above each grid, and a grid without its own is a mistake. Titles may repeat, so a break that crosses months gives the same title twice. A grid either [comes back every year](#holidays-that-come-back-every-year), or is drawn. A drawn grid is one of these lines, then the seven weekdays starting from any of them, then a row for each week:
 - `month November 2027` needs every week of that month, and the first row holds the 1st.
 - `repeat 2 weeks starting 2026-12-28` is a rotating pattern, and the date is that of its first cell. It runs from then on. To limit it, add `from 2027-01-01`, `through 2027-08-19` or both, in that order. Both of those nights are included.
 
@@ -56,6 +78,46 @@ Hebrew and Arabic initials count in the order they were typed, though an editor 
 
 **A night** goes to the parent named by the highest grid that has an initial there. It's unresolved if no grid has one, or if the highest ones disagree. A handover is dated on the day of the first night in the new home. One that borders an unresolved night is listed, but counted apart as not yet settled.
 
+## Holidays that come back every year
+
+An `every` grid has its own title and no weekday heading. [examples/holidays.txt](examples/holidays.txt) has several.
+
+```
+[holiday] Thanksgiving
+every Wednesday before 4th Thursday of November
+odd  M M M M
+even D D D D
+
+[break] Winter break
+every December 26 through Sunday after January 1 since 2027 until 2035
+odd  D
+even M
+
+[regular] First, third and fifth weekends
+every 1st, 3rd, 5th Friday of each month
+all D D
+```
+
+**The day** after `every` is one of:
+- `December 24`
+- `4th Thursday of November`, with `1st` to `5th` or `last`
+- `1st, 3rd, 5th Friday of each month`, the only form that allows a list. A day that's listed twice, as by `5th, last`, counts once.
+- `Easter`, by the Western calendar
+
+One `Friday before` or `Monday after`, with any weekday, may go in front. It moves the day by one to seven days, so `Sunday after Easter` is a week after Easter. Words are in any case, and months and weekdays may be cut to three letters. A year or month that lacks the day, such as February 29 or a 5th Friday, is skipped. A day that never exists, such as April 31, is a mistake.
+
+**School dates and other movable feasts need drawing.** A break that the school sets each year, Passover, Ramadan, Diwali or Orthodox Easter takes a `month` or `repeat` grid for each year, including each year that `--through` counts. Leaving out one of those years gives no warning.
+
+**A stay** begins on each such day. Its year is that of the day named, ignoring any `before` or `after`, so the stay of `Thursday before January 1` that begins in December 2027 is that of 2028.
+
+**The rows** are either `all`, or one or both of `odd` and `even`. The row for the stay's year gives all of its nights in order, even across New Year, and without such a row there's no stay. Cells are divided by blanks. Each is an initial, or a dot to leave that night to other grids. Any other mix of rows, an empty or repeated row, or a day number is a mistake.
+
+**The end.** A stay has one night for each cell. But with `through DAY`, its last night is the first such day on or after its first night, and the row repeats or is cut short to fit. `each month` can't go on either side of `through`, and allows seven cells at most. Any other stay may have 180 nights, and a longer one in any year, counted or not, is a mistake. That catches `every last Friday of May through May 28`, which sometimes runs until the next May.
+
+**The years.** The line may end with `since YEAR`, `until YEAR` or both, in that order, to keep only the stays of those years, inclusive. An `until` earlier than its `since` is a mistake.
+
+Priority, conflicts, handovers, the last table and the warnings treat all the stays as one grid, at its `every` line. Printed weeks follow the first grid that has a weekday heading, or else begin on Sunday.
+
 ## What's proved, and what's tested
 
 Each proof is about one step, and holds for every input to it on which it doesn't panic.
@@ -64,13 +126,13 @@ Each proof is about one step, and holds for every input to it on which it doesn'
 - A kind's rank is its place in the priority line, kinds joined by `=` are equal, and each grid has the rank of the kind in its title. The parents' initials differ.
 - Each grid that's counted has the kind and name of its own title, with only blank lines and comments between the two.
 - A heading is accepted only if it names the seven weekdays in order. A lined-up row is accepted exactly when it has no tab and each word has one weekday to itself, and the word goes to that weekday alone. In a divided row, each field goes to the weekday in the same place. No word or field is dropped.
-- Each row is the next week, and each cell has the number and the parent that its text gives.
+- In a drawn grid, each row is the next week, and each cell has the number and the parent that its text gives.
 - The dates after `starting`, `from` and `through` are read as a pattern's first cell, first night and last night.
 
-Only tested: reading the whole file, and splitting it into lines, titles, grids, words and fields so that none is lost; pairing each initial with its parent's name; measuring the columns that a word takes up; splitting a title into its kind and name; ignoring case in a kind; reading the year in the file or after `--year`, a month's name and the number of weeks; handing what was read to the step that dates it; the wording of mistakes, including the hint about an invisible character; and, apart from a lined-up row, that correct text is accepted.
+Only tested: reading the whole file, and splitting it into lines, titles, grids, words and fields so that none is lost; pairing each initial with its parent's name; measuring the columns that a word takes up; splitting a title into its kind and name; ignoring case in a kind; reading the year in the file or after `--year` or `--through`, a month's name and the number of weeks; reading an `every` line and its rows, including turning `each month` into its days; handing what was read to the step that dates it; the wording of mistakes, including the hint about an invisible character; and, apart from a lined-up row, that correct text is accepted.
 
 **Dating and counting.** Proved:
-- A grid's cells are accepted exactly when there's a row for each week, each printed number is that of its cell's date, a pattern starts under its first weekday and has no numbered mark that's cut off in every cycle, and a month has no mark outside it.
+- A drawn grid's cells are accepted exactly when there's a row for each week, each printed number is that of its cell's date, a pattern starts under its first weekday and has no numbered mark that's cut off in every cycle, and a month has no mark outside it.
 - A cell with a day number and an initial then marks at least one night for that parent, though it may be in another year or under a higher grid.
 - Each cell's date falls on its column's weekday, and its mark counts for that date while the grid is in force. A pattern's marks return after each whole cycle, and it marks nothing outside its first and last nights.
 - The year has each of its 365 or 366 nights once. Each is counted for one parent or as unresolved, and the counts add up.
@@ -78,9 +140,18 @@ Only tested: reading the whole file, and splitting it into lines, titles, grids,
 - The grids that are found for a night are exactly the highest that mark it, so both sides of a conflict are among them.
 - The handovers are exactly the days when the parent differs from the night before, or the nights pass into or out of being unresolved. That includes January 1, if a grid marks the night before it.
 
+**Stays.** Proved, of an `every` grid once it has been read:
+- A date, or a weekday such as the 4th Thursday or the last, is found in just the months that have it. `before` and `after` move it by one to seven days, to their weekday. Easter is a Sunday from March 22 to April 25.
+- A stay begins on each such day whose year has a row and is within `since` and `until`, and it has that year's row alone. It has a night for each cell, or ends on the first `through` day on or after its first night.
+- No grid is accepted that has a stay of over 180 nights in any year up to 10000, and that check refuses no other grid.
+- Each night of the counted year, and the night before it, has the cell of the stay that it's in, or no mark if it's in none. No two stays of a grid share a night. That relies on the days of `each month` having one weekday and at most seven cells, which is checked whenever a grid is read.
+
+Only tested: which Sunday is Easter, which is compared with another algorithm for every year, and the dates of a stay that belongs to the year 10000.
+
 **Reporting.** Proved:
 - The calendar, the Total row and the handovers are worked out from the same nights: those of the schedule that was read, in the year that was asked for.
-- A schedule that's refused exits with 2 and prints no report. For any other, the exit code is 3 if writing the report fails, and otherwise 0 or 1 as described above. A closed pipe is the exception, since it ends the program at once with 141.
+- Under `--through`, there's a row for each year that was asked for, and its numbers are those of the Total in that year's own report.
+- A schedule that's refused, or a `--through` that's out of range, exits with 2 and prints no report. For any other, the exit code is 3 if writing the report fails, and otherwise 0 or 1 as described above. A closed pipe is the exception, since it ends the program at once with 141.
 - Once the command line is accepted, the exit code is 0 or 1 only if a report was written.
 
-Only tested: turning those results into text, and working out the monthly rows, the shares, the count of settled handovers, the Marked and Overridden columns and the warnings. Every line of the report, and every warning, is compared with an independent model, on generated schedules for the years 2 to 9998 with any order of priority.
+Only tested: turning those results into text, and working out the monthly rows, the shares, the Total and Average under `--through`, the count of settled handovers, the Marked and Overridden columns and the warnings. Every line of the report, and every warning, is compared with an independent model, on generated schedules for the years 2 to 9998 with any order of priority and all three forms of grid. What `--through` prints is compared with the years' own reports, added up.
