@@ -18,6 +18,7 @@ fn turns(year: Year) -> List<Night> {
   last_night = time.Date { year, month: 12, day: 31 }.day_number()
   nights_of(
     [Grid { rank: 0, start, marks: [:first, :second, none], first_night: start, last_night }],
+    none,
     year,
   )
 }
@@ -57,7 +58,7 @@ test "a drawn month reads back as the same nights" (
   schedule = Schedule.read(
     "year 2027\nparent {initial} Maria\nparent D David\npriority a\n[a] A\nmonth {grid}"
   )
-  read_back =
-    nights_of([schedule.entries[0].grid_for(year)], year).filter(night => night.date.month == month)
+  read_back = nights_of([schedule.entries[0].grid_for(year)], none, year)
+    .filter(night => night.date.month == month)
   expect read_back == drawn
 }

@@ -20,13 +20,21 @@ pub spec fn prevails(layers: [Grid], day: DayNumber, parent: Parent) -> Bool {
   }
 }
 
-pub fn decide(layers: [Grid], day: DayNumber) -> Outcome {
-  claim (result == :assigned(:first)) == prevails(layers, day, :first)
-  claim (result == :assigned(:second)) == prevails(layers, day, :second)
-  claim (result == :unmarked) == every grid in layers { grid.mark_on(day) is none }
+// No grid marks the night. One that's in conflict isn't open.
+pub spec fn is_open(layers: [Grid], day: DayNumber) -> Bool {
+  every grid in layers { grid.mark_on(day) is none }
+}
+
+// `otherwise` is the parent who has the children at all other times, if the schedule names one.
+pub fn decide(layers: [Grid], otherwise: Parent?, day: DayNumber) -> Outcome {
+  claim (result == :assigned(:first))
+    == (prevails(layers, day, :first) or (is_open(layers, day) and otherwise == :first))
+  claim (result == :assigned(:second))
+    == (prevails(layers, day, :second) or (is_open(layers, day) and otherwise == :second))
+  claim (result == :unmarked) == (is_open(layers, day) and otherwise is none)
 
   match (best_rank(layers, day, :first), best_rank(layers, day, :second)) {
-    (none, none) => :unmarked
+    (none, none) => if otherwise is some(parent) { :assigned(parent) } else { :unmarked }
     (some(_), none) => :assigned(:first)
     (none, some(_)) => :assigned(:second)
     (some(first), some(second)) if first < second => :assigned(:first)
@@ -83,6 +91,7 @@ pub fn top_grids(layers: [Grid], day: DayNumber) -> List<Size> {
 // A parent never loses a night to the other unless a grid of strictly higher priority takes it.
 pub proof fn no_night_is_lost_to_an_equal(
   layers: [Grid],
+  otherwise: Parent?,
   day: DayNumber,
   own: Grid,
   parent: Parent,
@@ -92,18 +101,31 @@ pub proof fn no_night_is_lost_to_an_equal(
     if grid.rank < own.rank { grid.mark_on(day) is none }
   }
 
-  claim decide(layers, day) == :assigned(parent) or decide(layers, day) == :conflict
+  claim decide(layers, otherwise, day) == :assigned(parent)
+    or decide(layers, otherwise, day) == :conflict
 }
 
 // The grids that are named for a night never hide a side of a conflict, and never contradict the
-// parent who got it.
-pub proof fn top_grids_explain_the_night(layers: [Grid], day: DayNumber, parent: Parent) {
-  claim (any at in top_grids(layers, day) { layers[at].mark_on(day) == parent })
-    == (decide(layers, day) == :assigned(parent) or decide(layers, day) == :conflict)
+// parent who got it. If none is named, only `otherwise` can have given it.
+pub proof fn top_grids_explain_the_night(
+  layers: [Grid],
+  otherwise: Parent?,
+  day: DayNumber,
+  parent: Parent,
+) {
+  spec outcome = decide(layers, otherwise, day)
+  spec is_named = any at in top_grids(layers, day) { layers[at].mark_on(day) == parent }
+  claim (is_named or (top_grids(layers, day).is_empty() and otherwise == parent))
+    == (outcome == :assigned(parent) or outcome == :conflict)
 }
 
 // Nobody gains by reordering the grids or by repeating one.
-pub proof fn order_and_repeats_are_ignored(a: [Grid], b: [Grid], day: DayNumber) {
+pub proof fn order_and_repeats_are_ignored(
+  a: [Grid],
+  b: [Grid],
+  otherwise: Parent?,
+  day: DayNumber,
+) {
   require every grid in a { b.has(grid) }, every grid in b { a.has(grid) }
-  claim decide(a, day) == decide(b, day)
+  claim decide(a, otherwise, day) == decide(b, otherwise, day)
 }

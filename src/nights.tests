@@ -1,5 +1,5 @@
 // Decides one night, from each grid's rank and mark.
-fn outcome_of(marks: [(Rank, Parent?)]) -> Outcome {
+fn outcome_of(marks: [(Rank, Parent?)], otherwise: Parent? = none) -> Outcome {
   layers = marks.map(((rank, mark)) => Grid {
     rank,
     start: 0,
@@ -8,7 +8,7 @@ fn outcome_of(marks: [(Rank, Parent?)]) -> Outcome {
     last_night: 0,
   })
 
-  decide(layers, 0)
+  decide(layers, otherwise, 0)
 }
 
 test "the highest grid that marks a night decides it" {
@@ -31,4 +31,12 @@ test "a higher grid settles a tie below it" {
 test "a night that no grid marks goes to nobody" {
   expect outcome_of([]) == :unmarked
   expect outcome_of([(0, none)]) == :unmarked
+}
+
+test "otherwise gets a night that no grid marks, and no other" {
+  parent = each(Parent.all)
+  expect outcome_of([], parent) == :assigned(parent)
+  expect outcome_of([(0, none)], parent) == :assigned(parent)
+  expect outcome_of([(9, parent.other())], parent) == :assigned(parent.other())
+  expect outcome_of([(9, :first), (9, :second)], parent) == :conflict
 }

@@ -1,4 +1,5 @@
-// Reads the lines at the top of a schedule, which give the year, the parents and the priorities.
+// Reads the lines at the top of a schedule, which give the year, the parents, the priorities and
+// who has the children at all other times.
 import printf
 import unicode
 import ./grids { Parent, Rank }
@@ -7,8 +8,17 @@ import ./tally { Year }
 
 pub data Person { initial: Text, name: Text }
 
+// An `otherwise` line: whom it names, and its number.
+pub data Otherwise { parent: Parent, line: Int }
+
 // `ranks` has the rank of each kind of grid, by its `unicode.name_key`.
-pub data Preamble { year: Year, first: Person, second: Person, ranks: Map<Text, Rank> }
+pub data Preamble {
+  year: Year,
+  first: Person,
+  second: Person,
+  ranks: Map<Text, Rank>,
+  otherwise: Otherwise? = none,
+}
 
 pub fn Preamble.person(self, parent: Parent) -> read Person {
   match parent {
@@ -64,6 +74,7 @@ pub fn Preamble.read(lines: [Line]) -> Preamble {
   claim if succeeds { result.first.initial != result.second.initial }
 
   var year: Year? = none, people = List<Person>(), ranks: Map<Text, Rank>? = none
+  var otherwise_at: Size? = none
   for at, line in lines {
     invariant every earlier in lines[..at] {
       if is_priority(earlier) { ranks is some(given) and states_ranks(earlier.rest(), given) }
@@ -84,19 +95,34 @@ pub fn Preamble.read(lines: [Line]) -> Preamble {
         if ranks is not none { fail line.mistake("the priority is given twice") }
         ranks = read_ranks(line)
       }
+      "otherwise" => {
+        if otherwise_at is not none { fail line.mistake("otherwise is given twice") }
+        otherwise_at = at
+      }
       else => fail line.mistake(
-        "expected year, parent, priority or a title such as \"[holiday] Thanksgiving\""
+        "expected year, parent, priority, otherwise or a title such as \"[holiday] Thanksgiving\""
       )
     }
   }
 
   [first, second] = people else fail lacks("two lines such as \"parent M Maria\"")
-  Preamble {
+  var preamble = Preamble {
     year: year else fail lacks("a line such as \"year 2027\""),
     first,
     second,
     ranks: ranks else fail lacks("a line such as \"priority holiday > break > regular\""),
   }
+
+  // This line is read last, since it may come before the parent whom it names.
+  if otherwise_at is some(at) { preamble.otherwise = read_otherwise(lines[at], preamble) }
+  preamble
+}
+
+fn read_otherwise(line: Line, preamble: Preamble) -> Otherwise {
+  initials = "{preamble.first.initial} or {preamble.second.initial}"
+  parent = preamble.parent_with(line.rest())
+    else fail line.mistake("expected {initials} after otherwise, and nothing more")
+  Otherwise { parent, line: line.number }
 }
 
 fn lacks(what: Str) -> Mistake {

@@ -43,10 +43,31 @@ test mistake_in {
   "priority a, b"              => `1: expected kinds of grid, as in "priority holiday > break > regular"`
   "priority a < b"             => `1: expected kinds of grid, as in "priority holiday > break > regular"`
   "priority a >= b"            => `1: expected kinds of grid, as in "priority holiday > break > regular"`
-  "month May 2027"             => `1: expected year, parent, priority or a title such as "[holiday] Thanksgiving"`
+  "month May 2027"             => `1: expected year, parent, priority, otherwise or a title such as "[holiday] Thanksgiving"`
 }
 
 test "the year, both parents and the priority are all needed" {
   left_out = each(valid.lines())
   expect mistake_in(valid.replace(left_out, "")).starts_with("0: the schedule needs")
+}
+
+test "otherwise can go anywhere at the top, in any case" {
+  (initial, parent) = each(("M", Parent.first), ("D", Parent.second))
+  at = each(0..=4)
+  var lines: List<Text> = valid.lines().map(line => copy line)
+  lines.insert(at, each("otherwise {initial}", "OTHERWISE {initial}", " Otherwise\t{initial} "))
+  expect Preamble.read(source.lines_of(lines.join("\n"))).otherwise
+    == Otherwise { parent, line: at + 1 }
+}
+
+test "otherwise takes one parent's initial, as it's written, and nothing else" {
+  rest = each("", "m", "X", ".", "-", "1M", "MD", "Maria", "M D", "M M", "M # Mom", "M\u{200b}")
+  message = "expected M or D after otherwise, and nothing more"
+  expect mistake_in("{valid}otherwise {rest}") == "5: {message}"
+  expect mistake_in("otherwise {rest}\n{valid}") == "1: {message}"
+}
+
+test "a second otherwise is a mistake, even if it agrees" {
+  expect mistake_in("otherwise M\n{valid}otherwise {each("M", "D")}")
+    == "6: otherwise is given twice"
 }

@@ -9,7 +9,7 @@ const top = "year 2027\nparent M Maria\nparent D David\npriority holiday\n[holid
 // The nights of the year that the grid marks, each as its month, day and initial.
 fn marked(grid: Str, year: Year) -> Text {
   layer = Schedule.read(top + grid).entries[0].grid_for(year)
-  nights_of([layer], year)
+  nights_of([layer], none, year)
     .filter_map(night => {
       initial = if (try night.outcome.parent()) == :first { "M" } else { "D" }
       "{night.date.month}/{night.date.day}{initial}"

@@ -13,7 +13,7 @@ type Percent = Decimal(1)
 
 pub type Report { schedule: read Schedule, year: Year, layers: List<Grid>, nights: List<Night> }
   claim known_layers(@schedule, @year) == @layers
-  claim @nights == nights_of(@layers, @year)
+  claim @nights == nights_of(@layers, @schedule.otherwise(), @year)
 
 // It's optional only so that a claim can call it, since drawing an unchecked grid could panic.
 fn known_layers(schedule: Schedule, year: Year) -> List<Grid>? { schedule.layers(year) }
@@ -22,7 +22,7 @@ pub fn Report.new(schedule: Schedule, year: Year) -> Report {
   claim identical(result.schedule, schedule) and result.year == year
 
   layers = schedule.layers(year)
-  Report { schedule, year, nights: nights_of(layers, year), layers }
+  Report { schedule, year, nights: nights_of(layers, schedule.otherwise(), year), layers }
 }
 
 pub fn Report.totals(self) -> Totals { totals_of(@nights) }
@@ -37,7 +37,7 @@ pub fn Report.text(self) -> Text {
   // The calendar and the handovers come from the very nights that are counted.
   claim before calendar.draw(drawn, _, _) { drawn == @nights }
   claim before handovers_of(opening, span) {
-    span == @nights and opening == opening_parent(@layers, @year)
+    span == @nights and opening == opening_parent(@layers, @schedule.otherwise(), @year)
   }
 
   // Weeks begin on the same day as in the first grid that has a heading, or else on Sunday.
@@ -120,7 +120,7 @@ fn Report.sides(self, date: Date) -> Text {
 }
 
 fn Report.handovers(self) -> Text {
-  handovers = handovers_of(opening_parent(@layers, @year), @nights)
+  handovers = handovers_of(opening_parent(@layers, @schedule.otherwise(), @year), @nights)
   settled = handovers.count(handover => handover.is_settled())
   var heading = "Handovers: {settled}"
   if settled < handovers.size {

@@ -4,7 +4,7 @@ import time { Date, YearMonth }
 import unicode
 import ./dating { Cell, Drawing, Rotation, Weeks }
 import ./days
-import ./grids { Grid, Rank }
+import ./grids { Grid, Parent, Rank }
 import ./preamble { Preamble, parse_year }
 import ./recurring { read_recurrence }
 import ./rows { Heading }
@@ -21,6 +21,9 @@ pub fn Schedule.layers(self, year: Year) -> List<Grid> {
 
   @entries.map(entry => entry.grid_for(year))
 }
+
+// Who has the nights that the grids leave open.
+pub fn Schedule.otherwise(self) -> Parent? { @preamble.otherwise?.parent }
 
 // A grid, and how to show a reader which one it is.
 pub data Entry { title: Title, line: Int, form: Form }

@@ -287,3 +287,20 @@ test "a line break is refused just where there's text after it" {
   expect mistake_in("{february}M\n.\n.\n.\n# The usual{line_break}{regular}")
     .starts_with("12: this line has a hidden line break")
 }
+
+test "otherwise matches an accented initial however it was typed" {
+  initial = each("É", "E\u{301}")
+  expect Schedule.read("{top}otherwise {initial}").otherwise() == :second
+}
+
+test "otherwise is a mistake below the first title" {
+  above = each(
+    "[holiday] Easter\n",
+    "{february}M\n.\n.\n",
+    "{february}M\n.\n.\n.\n",
+    "{february}M\n.\n.\n.\n\n",
+    "[holiday] Easter\nevery Easter\nall M\n",
+    "[holiday] Easter\nevery Easter\nall M\n\n",
+  )
+  expect mistake_in("{above}otherwise M").starts_with("{5 + above.count("\n")}: ")
+}

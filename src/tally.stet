@@ -9,7 +9,7 @@ pub type Year = Int where 1 <= it <= 9999
 // A night has the date of its evening.
 pub data Night { date: Date, outcome: Outcome }
 
-pub fn nights_of(layers: [Grid], year: Year) -> List<Night> {
+pub fn nights_of(layers: [Grid], otherwise: Parent?, year: Year) -> List<Night> {
   claim result.size
     == if year % 4 == 0 and (year % 100 != 0 or year % 400 == 0) { 366 } else { 365 }
 
@@ -23,10 +23,12 @@ pub fn nights_of(layers: [Grid], year: Year) -> List<Night> {
     night.date.day_number() == Date { year, month: 1, day: 1 }.day_number() + at
   }
 
-  claim every night in result { night.outcome == decide(layers, night.date.day_number()) }
+  claim every night in result {
+    night.outcome == decide(layers, otherwise, night.date.day_number())
+  }
 
   dates = Date { year, month: 1, day: 1 }.through(Date { year, month: 12, day: 31 })
-  dates.map(date => Night { date, outcome: decide(layers, date.day_number()) })
+  dates.map(date => Night { date, outcome: decide(layers, otherwise, date.day_number()) })
 }
 
 pub data Totals { first: Size, second: Size, unresolved: Size }
@@ -58,19 +60,19 @@ pub data Handover { date: Date, from: Parent?, to: Parent? }
 pub fn Handover.is_settled(self) -> Bool { @from is not none and @to is not none }
 
 // Who has the children on the morning of January 1.
-pub fn opening_parent(layers: [Grid], year: Year) -> Parent? {
+pub fn opening_parent(layers: [Grid], otherwise: Parent?, year: Year) -> Parent? {
   spec new_year = Date { year, month: 1, day: 1 }.day_number()
-  claim if any grid in layers { grid.mark_on(new_year - 1) is not none } {
-    result == decide(layers, new_year - 1).parent()
+  claim if otherwise is not none or any grid in layers { grid.mark_on(new_year - 1) is not none } {
+    result == decide(layers, otherwise, new_year - 1).parent()
   } else {
-    result == decide(layers, new_year).parent()
+    result == decide(layers, otherwise, new_year).parent()
   }
 
-  eve = decide(layers, Date { year: year - 1, month: 12, day: 31 }.day_number())
+  eve = decide(layers, otherwise, Date { year: year - 1, month: 12, day: 31 }.day_number())
 
   // A schedule that begins with the year doesn't begin with a handover.
   if eve == :unmarked {
-    return decide(layers, Date { year, month: 1, day: 1 }.day_number()).parent()
+    return decide(layers, otherwise, Date { year, month: 1, day: 1 }.day_number()).parent()
   }
 
   eve.parent()
@@ -109,19 +111,20 @@ pub fn handovers_of(opening: Parent?, span: [Night]) -> List<Handover> {
 // No move is ever left off the year's list, on January 1 or any other day.
 pub proof fn every_move_is_listed(
   layers: [Grid],
+  otherwise: Parent?,
   year: Year,
   date: Date,
   from: Parent,
   to: Parent,
 ) {
   require date.year == year, from != to
-  require decide(layers, date.day_number() - 1) == :assigned(from)
-  require decide(layers, date.day_number()) == :assigned(to)
-  claim handovers_of(opening_parent(layers, year), nights_of(layers, year))
+  require decide(layers, otherwise, date.day_number() - 1) == :assigned(from)
+  require decide(layers, otherwise, date.day_number()) == :assigned(to)
+  claim handovers_of(opening_parent(layers, otherwise, year), nights_of(layers, otherwise, year))
     .has(Handover { date, from, to })
 
-  nights = nights_of(layers, year)
-  opening = opening_parent(layers, year)
+  nights = nights_of(layers, otherwise, year)
+  opening = opening_parent(layers, otherwise, year)
   at = date.day_number() - Date { year, month: 1, day: 1 }.day_number()
 
   prove handover_at(opening, nights, at) == Handover { date, from, to }
@@ -130,20 +133,23 @@ pub proof fn every_move_is_listed(
 }
 
 // Nobody is told to hand over children whom they don't have, or on a day when they keep them.
-pub proof fn no_move_is_made_up(layers: [Grid], year: Year) {
-  claim every handover in handovers_of(opening_parent(layers, year), nights_of(layers, year)) {
+pub proof fn no_move_is_made_up(layers: [Grid], otherwise: Parent?, year: Year) {
+  claim every handover in handovers_of(
+    opening_parent(layers, otherwise, year),
+    nights_of(layers, otherwise, year),
+  ) {
     handover.date.year == year
       and handover.from != handover.to
-      and handover.from == decide(layers, handover.date.day_number() - 1).parent()
-      and handover.to == decide(layers, handover.date.day_number()).parent()
+      and handover.from == decide(layers, otherwise, handover.date.day_number() - 1).parent()
+      and handover.to == decide(layers, otherwise, handover.date.day_number()).parent()
   }
 
-  nights = nights_of(layers, year)
-  opening = opening_parent(layers, year)
+  nights = nights_of(layers, otherwise, year)
+  opening = opening_parent(layers, otherwise, year)
   prove every at in 0..nights.size {
     day = handover_at(opening, nights, at)
     if day.from != day.to {
-      day.from == decide(layers, day.date.day_number() - 1).parent()
+      day.from == decide(layers, otherwise, day.date.day_number() - 1).parent()
     }
   } by {
     cases at == 0
