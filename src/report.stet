@@ -11,6 +11,9 @@ import ./calendar
 
 type Percent = Decimal(1)
 
+// What an `otherwise` line is called, where a grid would have its name.
+const other_times = "At all other times"
+
 pub type Report { schedule: read Schedule, year: Year, layers: List<Grid>, nights: List<Night> }
   claim known_layers(@schedule, @year) == @layers
   claim @nights == nights_of(@layers, @schedule.otherwise(), @year)
@@ -129,23 +132,30 @@ fn Report.handovers(self) -> Text {
 
   var rows = List<List<Text>>()
   for handover in handovers {
-    names =
-      top_grids(@layers, handover.date.day_number()).map(at => @schedule.entries[at].title.name)
     rows.push([
       dated(handover.date),
       "{@name_of(handover.from)} to {@name_of(handover.to)}",
-      if names.is_empty() { "no grid" } else { Set.of(names).keys().join(", ") },
+      @source_of(handover.date),
     ])
   }
 
   "{heading}\n{unicode.format_table(rows, [])}"
 }
 
+// Names what decides a night.
+fn Report.source_of(self, date: Date) -> Text {
+  names = top_grids(@layers, date.day_number()).map(at => @schedule.entries[at].title.name)
+  if not names.is_empty() { return Set.of(names).keys().join(", ") }
+  if @schedule.otherwise() is none { "no grid" } else { other_times }
+}
+
 // Shows up a grid that has no effect, as when its year or the order of priority was mistyped.
 fn Report.grid_summary(self) -> Text {
-  var on_top = List.filled(@layers.size, 0)
+  var on_top = List.filled(@layers.size, 0), left_open = 0
   for night in @nights {
-    for at in top_grids(@layers, night.date.day_number()) { on_top[at] += 1 }
+    top = top_grids(@layers, night.date.day_number())
+    if top.is_empty() { left_open += 1 }
+    for at in top { on_top[at] += 1 }
   }
 
   var rows: List<List<Text>> = [["Grids by priority", "Line", "Marked", "Overridden"]]
@@ -160,6 +170,10 @@ fn Report.grid_summary(self) -> Text {
     ]
     if marked == 0 { row.push("marks no night of {@year}") }
     rows.push(row)
+  }
+
+  if @schedule.preamble.otherwise is some(otherwise) {
+    rows.push([other_times, "{otherwise.line}", "{left_open}", "0"])
   }
 
   unicode.format_table(rows, [:left, :right, :right, :right])
