@@ -164,9 +164,16 @@ pub fn Draft.marks_the_year(self, almanac: Almanac) -> Bool {
 
 pub fn Draft.title(self) -> Text { "[{@kind.name}] {@name.name}" }
 
-// Writes out a schedule, and gives the number of the line on which each of its grids begins.
-pub fn write_schedule(almanac: Almanac, priority: Priority, drafts: [Draft]) -> (Text, List<Int>) {
+// Writes out a schedule, and gives the number of the line on which each of its grids begins. Its
+// fifth line is an `otherwise`, unless that's blank.
+pub fn write_schedule(
+  almanac: Almanac,
+  priority: Priority,
+  drafts: [Draft],
+  otherwise: Mark = :blank,
+) -> (Text, List<Int>) {
   var text = priority.top(), line_numbers = List<Int>()
+  if otherwise != :blank { text.add("otherwise {otherwise.initial}\n") }
   for draft in drafts {
     text.add("\n{draft.title()}\n")
     line_numbers.push(text.count("\n") + 1)

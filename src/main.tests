@@ -1,6 +1,6 @@
 // These tests run the real main on a simulated machine.
 import server/scenarios { CommandResult, run_command, start_command }
-import ./drafts { Almanac, Drafts, ModelYear, Priority, write_schedule }
+import ./drafts { Almanac, Drafts, Mark, ModelYear, Priority, write_schedule }
 
 const family: Str = embed "../examples/family.txt"
 
@@ -273,10 +273,11 @@ test "the warnings are for just the grids that mark no night of the year" (
   year: ModelYear,
   priority: Priority,
   drafts: Drafts,
+  otherwise: Mark,
 ) with scenarios {
   set_time_limit(120s)
   almanac = Almanac(year)
-  (file, line_numbers) = write_schedule(almanac, priority, drafts)
+  (file, line_numbers) = write_schedule(almanac, priority, drafts, otherwise)
   var expected = List<Text>()
   for at, draft in drafts {
     if draft.marks_the_year(almanac) { continue }

@@ -13,6 +13,7 @@ data Model {
   almanac: Almanac,
   priority: Priority,
   drafts: List<Draft>,
+  otherwise: Mark,  // It's blank if there's no such line.
   line_numbers: List<Int>,
   strokes: List<List<Stroke>>,  // All the marks on each of the almanac's days.
 }
@@ -35,10 +36,10 @@ fn Model.showing(self, day: Int) -> List<Stroke> {
   @strokes[day].filter(stroke => not @strokes[day].any(other => other.level < stroke.level))
 }
 
-// Who has the night. It's blank if no grid marks it, or if the marks that show disagree.
+// Who has the night. It's blank if nothing gives it, or if the marks that show disagree.
 fn Model.holder(self, day: Int) -> Mark {
   showing = @showing(day)
-  top = showing.first() else return :blank
+  top = showing.first() else return @otherwise
   if showing.all(stroke => stroke.mark == top.mark) { top.mark } else { :blank }
 }
 
@@ -130,12 +131,16 @@ fn Model.handovers(self) -> List<Text> {
   var lines = List<Text>(), unsettled = 0
   for at, day in @year_days() {
     (last_night, tonight) = (@holder(day - 1), @holder(day))
-    if last_night == tonight or (at == 0 and @strokes[day - 1].is_empty()) { continue }
+    is_first_night = at == 0 and @strokes[day - 1].is_empty() and @otherwise == :blank
+    if last_night == tonight or is_first_night { continue }
     if last_night == :blank or tonight == :blank { unsettled += 1 }
 
     var names = List<Str>()
     for stroke in @showing(day) { names.push_unique(@drafts[stroke.grid].name.name) }
-    if names.is_empty() { names.push("no grid") }
+    if names.is_empty() {
+      names.push(if tonight == :blank { "no grid" } else { "At all other times" })
+    }
+
     lines.push("{@dated(day)} {last_night.person} to {tonight.person} {names.join(", ")}")
   }
 
@@ -162,18 +167,23 @@ fn Model.grid_summary(self) -> List<Text> {
     }
   }
 
+  if @otherwise != :blank {
+    lines.push("At all other times 5 {@year_days().count(day => @strokes[day].is_empty())} 0")
+  }
+
   lines
 }
 
 // The calendar has to match to the column, and each table after it word for word.
-fn check_report(year: ModelYear, priority: Priority, drafts: [Draft]) {
+fn check_report(year: ModelYear, priority: Priority, drafts: [Draft], otherwise: Mark = :blank) {
   almanac = Almanac(year)
-  (file, line_numbers) = write_schedule(almanac, priority, drafts)
+  (file, line_numbers) = write_schedule(almanac, priority, drafts, otherwise)
   model = Model {
     strokes: paint(almanac, priority, drafts),
     almanac,
     priority,
     drafts,
+    otherwise,
     line_numbers,
   }
 
@@ -193,6 +203,16 @@ fn check_report(year: ModelYear, priority: Priority, drafts: [Draft]) {
 test "a report agrees with the model" (year: ModelYear, priority: Priority, drafts: Drafts) {
   set_time_limit(120s)
   check_report(year, priority, drafts)
+}
+
+test "a report with otherwise agrees with the model" (
+  year: ModelYear,
+  priority: Priority,
+  drafts: Drafts,
+  is_maria: Bool,
+) {
+  set_time_limit(120s)
+  check_report(year, priority, drafts, if is_maria { :maria } else { :david })
 }
 
 // Generated years seldom end a century, and generated patterns seldom overlap as much as these.
@@ -219,6 +239,7 @@ test "crowded schedules agree with the model, in leap years and others" {
       Draft { ..weeks, kind: :holiday, name: :spring, shape: :month(3), motif: [:david] },
       Draft { ..weeks, kind: :birthday, name: :summer, shape: :rotation(3, 14, 9, 200), column: 1 },
     ],
+    each(:blank, :david),
   )
 }
 

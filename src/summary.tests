@@ -1,4 +1,4 @@
-import ./drafts { Almanac, Drafts, ModelYear, Priority, write_schedule }
+import ./drafts { Almanac, Drafts, Mark, ModelYear, Priority, write_schedule }
 
 type Extra = Int where 0 <= it <= 3
 
@@ -15,9 +15,10 @@ test "a summary is what one gets by adding up the years' own reports on paper" (
   extra: Extra,
   priority: Priority,
   drafts: Drafts,
+  otherwise: Mark,
 ) {
   set_time_limit(120s)
-  (file, _) = write_schedule(Almanac(year), priority, drafts)
+  (file, _) = write_schedule(Almanac(year), priority, drafts, otherwise)
   schedule = Schedule.read(file)
   (first, last) = (year - 1, min(year - 1 + extra, 9999))
 
