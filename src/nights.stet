@@ -105,6 +105,24 @@ pub proof fn no_night_is_lost_to_an_equal(
     or decide(layers, otherwise, day) == :conflict
 }
 
+// `otherwise` changes no night that a grid marks. So it never takes one from the other parent, and
+// never settles a conflict.
+pub proof fn otherwise_takes_no_marked_night(
+  layers: [Grid],
+  otherwise: Parent,
+  day: DayNumber,
+  grid: Grid,
+) {
+  require layers.has(grid), grid.mark_on(day) is not none
+  claim decide(layers, otherwise, day) == decide(layers, none, day)
+}
+
+// With `otherwise`, only a conflict can leave a night unresolved.
+pub proof fn otherwise_leaves_no_gap(layers: [Grid], otherwise: Parent, day: DayNumber) {
+  claim (decide(layers, otherwise, day).parent() is none)
+    == (decide(layers, none, day) == :conflict)
+}
+
 // The grids that are named for a night never hide a side of a conflict, and never contradict the
 // parent who got it. If none is named, only `otherwise` can have given it.
 pub proof fn top_grids_explain_the_night(

@@ -21,6 +21,8 @@ pub data Preamble {
 }
 
 pub fn Preamble.person(self, parent: Parent) -> read Person {
+  claim result == if parent == :first { @first } else { @second }
+
   match parent {
     :first => @first
     :second => @second
@@ -37,6 +39,8 @@ pub fn Preamble.parent_with(self, initial: Str) -> Parent? {
 pub fn Preamble.rank_of(self, kind: Str) -> Rank? { @ranks.get(unicode.name_key(kind)) }
 
 spec fn is_priority(line: Line) -> Bool { not line.is_blank() and line.keyword() == "priority" }
+
+spec fn is_otherwise(line: Line) -> Bool { not line.is_blank() and line.keyword() == "otherwise" }
 
 // A kind's rank is the number of `>` signs before it, so kinds that are joined by `=` are equal.
 // No other kind has a rank.
@@ -70,6 +74,22 @@ pub fn Preamble.read(lines: [Line]) -> Preamble {
     any line in lines { is_priority(line) }
   }
 
+  // An `otherwise` line has just the initial of the parent who gets the open nights. Without one,
+  // nobody gets them.
+  claim if succeeds {
+    every line in lines {
+      if is_otherwise(line) {
+        result.otherwise is some(given)
+          and given.line == line.number
+          and line.rest() == result.person(given.parent).initial
+      }
+    }
+  }
+
+  claim if succeeds and result.otherwise is not none {
+    any line in lines { is_otherwise(line) }
+  }
+
   // An initial never stands for both parents.
   claim if succeeds { result.first.initial != result.second.initial }
 
@@ -81,6 +101,11 @@ pub fn Preamble.read(lines: [Line]) -> Preamble {
     }
 
     invariant ranks is none or any earlier in lines[..at] { is_priority(earlier) }
+    invariant if otherwise_at is some(found) { found < at and is_otherwise(lines[found]) }
+    invariant every earlier in 0..at {
+      if is_otherwise(lines[earlier]) { otherwise_at == earlier }
+    }
+
     invariant if people.size >= 2 { people[0].initial != people[1].initial }
 
     if line.is_blank() { continue }

@@ -23,7 +23,11 @@ pub fn Schedule.layers(self, year: Year) -> List<Grid> {
 }
 
 // Who has the nights that the grids leave open.
-pub fn Schedule.otherwise(self) -> Parent? { @preamble.otherwise?.parent }
+pub fn Schedule.otherwise(self) -> Parent? {
+  claim if @preamble.otherwise is some(line) { result == line.parent } else { result is none }
+
+  @preamble.otherwise?.parent
+}
 
 // A grid, and how to show a reader which one it is.
 pub data Entry { title: Title, line: Int, form: Form }
