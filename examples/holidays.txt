@@ -1,16 +1,12 @@
 year 2027
 parent M Maria
 parent D David
-priority holiday > break > weekend > regular
+priority holiday > break > weekend
+otherwise M
 
 [weekend] First, third and fifth weekends
 every 1st, 3rd, 5th Friday of each month
 all D D
-
-[regular] Home
-repeat 1 weeks starting 2025-12-29
-Mon Tue Wed Thu Fri Sat Sun
-M   M   M   M   M   M   M
 
 [holiday] Thanksgiving
 every Wednesday before 4th Thursday of November

@@ -505,7 +505,8 @@ test "--through goes from the counted year to 30 years after it" with scenarios 
   })
 }
 
-const holidays: Str = embed "../examples/holidays.txt"
+// It has a week of M's, where the example has `otherwise M`.
+const holidays: Str = embed "golden/holidays-schedule.txt"
 const holidays_2027: Str = embed "golden/holidays-2027.txt"
 const holidays_2028: Str = embed "golden/holidays-2028.txt"
 const seasons_2027: Str = embed "golden/seasons-2027.txt"
@@ -759,5 +760,24 @@ test "otherwise settles no conflict, and hands over on January 1" with scenarios
       At all other times     5     363           0
 
       """)
+  })
+}
+
+const holidays_example: Str = embed "../examples/holidays.txt"
+
+// A report's overnights, unresolved nights and handovers.
+fn counted_part(report: Str) -> Text { report.split_text("\n\n").last_items(4)[..3].join("\n\n") }
+
+test "the holidays example gives what a week of M's does, and needs no date to start from"
+    with scenarios {
+  with_tool(() => {
+    (option, with_week) = each(("", holidays_2027), ("--year 2028", holidays_2028))
+    result = run_command(option, input: holidays_example)
+    expect result.exit_code == 0
+    expect counted_part(result.stdout)
+      == counted_part(with_week).replace("Home", "At all other times")
+    expect run_command("--through 2057", input: holidays_example)
+      == run_command("--through 2057", input: holidays)
+    expect run_command("--year 2020", input: holidays_example).exit_code == 0
   })
 }
