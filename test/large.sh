@@ -47,3 +47,13 @@ awk -v top="$top" 'BEGIN {
 }' > yearly.txt
 "$PROGRAM" yearly.txt --year 9969 --through 9999 > out
 grep -Eq '^Total +11012 +310 +0 +11322$' out
+
+# Without the grids of the weeks, `otherwise` gives Maria the same nights.
+awk -v top="$top" 'BEGIN {
+  print top "\notherwise M"
+  for (i = 1; i <= 2000; i++) print "[holiday] Winter " i "\nevery December 26 through January 4\nall D"
+}' > otherwise.txt
+"$PROGRAM" otherwise.txt --year 9969 --through 9999 > out
+grep -Eq '^Total +11012 +310 +0 +11322$' out
+"$PROGRAM" otherwise.txt --year 9999 > out
+grep -Eq '^At all other times +5 +355 +0$' out
