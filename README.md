@@ -64,7 +64,7 @@ Sun Mon Tue Wed Thu Fri Sat
 28  29  30
 ```
 
-**The top** gives the year, each parent's initial and name, and the kinds of grid from the highest priority to the lowest. The kinds are your own words, and `=` makes two equal, as in `birthday = holiday > regular`. A line that begins with `#` is a comment. To leave a grid out, put `#` before its title and each of its lines.
+**The top** gives the year, each parent's initial and name, and the kinds of grid from the highest priority to the lowest. The kinds are your own words, and `=` makes two equal, as in `birthday = holiday > regular`. A line that begins with `#` is a comment. To leave a grid out, put `#` before its title and each of its lines. The top may also say who has the children [at all other times](#at-all-other-times).
 
 **A title**, `[kind] Name`, goes above each grid, and a grid without its own is a mistake. Titles may repeat, so a break that crosses months gives the same title twice. A grid either [comes back every year](#holidays-that-come-back-every-year), or is drawn. A drawn grid is one of these lines, then the seven weekdays starting from any of them, then a row for each week:
 - `month November 2027` needs every week of that month, and the first row holds the 1st.
@@ -76,7 +76,21 @@ Line each cell up under its weekday with spaces, in a fixed-width font. Or divid
 
 Hebrew and Arabic initials count in the order they were typed, though an editor may show their row from right to left. Give such cells day numbers, so that one under the wrong weekday is caught.
 
-**A night** goes to the parent named by the highest grid that has an initial there. It's unresolved if no grid has one, or if the highest ones disagree. A handover is dated on the day of the first night in the new home. One that borders an unresolved night is listed, but counted apart as not yet settled.
+**A night** goes to the parent named by the highest grid that has an initial there. It's unresolved if the highest ones disagree, or if no grid has one and there's no `otherwise` line. A handover is dated on the day of the first night in the new home. One that borders an unresolved night is listed, but counted apart as not yet settled.
+
+## At all other times
+
+One more line may go anywhere before the first title, as in [examples/holidays.txt](examples/holidays.txt):
+
+```
+otherwise M
+```
+
+Each night that no grid marks then goes to that parent, in any year. It's theirs in the calendar, the overnights, the shares and the handovers, and under `--through`. That includes the December 31 before the counted year, so January 1 can be a handover. A night on which grids conflict stays unresolved. A schedule may have this line and no grid, though it still needs its `priority` line.
+
+A handover into such a night gives `At all other times` in place of a grid's name. The last table ends with a row of that name, which has the line's number and, under Marked, how many of the year's nights it gave. If it gave none, the row still shows, with no remark or warning.
+
+The word may be in any case, but the initial must match as a cell's does. A missing or unknown initial, more text after it, or a second `otherwise` line is a mistake.
 
 ## Holidays that come back every year
 
@@ -112,7 +126,7 @@ One `Friday before` or `Monday after`, with any weekday, may go in front. It mov
 
 **The rows** are either `all`, or one or both of `odd` and `even`. The row for the stay's year gives all of its nights in order, even across New Year, and without such a row there's no stay. Cells are divided by blanks. Each is an initial, or a dot to leave that night to other grids. Any other mix of rows, an empty or repeated row, or a day number is a mistake.
 
-**The end.** A stay has one night for each cell. But with `through DAY`, its last night is the first such day on or after its first night, and the row repeats or is cut short to fit. `each month` can't go on either side of `through`, and allows seven cells at most. Any other stay may have 180 nights, and a longer one in any year, counted or not, is a mistake. That catches `every last Friday of May through May 28`, which sometimes runs until the next May.
+**The end.** A stay has one night for each cell. But with `through DAY`, its last night is the first such day on or after its first night, and the row repeats or is cut short to fit. `each month` can't go on either side of `through`, and allows seven cells at most. Any other stay may have 180 nights, and a longer one in any year, counted or not, is a mistake. That catches `every last Friday of May through May 28`, which sometimes runs until the next May, and `every February 1 through February 29`, which runs until the next leap year. The limit ignores years that have no stay.
 
 **The years.** The line may end with `since YEAR`, `until YEAR` or both, in that order, to keep only the stays of those years, inclusive. An `until` earlier than its `since` is a mistake.
 
@@ -124,6 +138,7 @@ Each proof is about one step, and holds for every input to it on which it doesn'
 
 **Reading.** Proved:
 - A kind's rank is its place in the priority line, kinds joined by `=` are equal, and each grid has the rank of the kind in its title. The parents' initials differ.
+- An `otherwise` line at the top is accepted only if it has just a parent's initial, and it stands for that parent. Without such a line, nobody gets the nights that no grid marks.
 - Each grid that's counted has the kind and name of its own title, with only blank lines and comments between the two.
 - A heading is accepted only if it names the seven weekdays in order. A lined-up row is accepted exactly when it has no tab and each word has one weekday to itself, and the word goes to that weekday alone. In a divided row, each field goes to the weekday in the same place. No word or field is dropped.
 - In a drawn grid, each row is the next week, and each cell has the number and the parent that its text gives.
@@ -136,9 +151,10 @@ Only tested: reading the whole file, and splitting it into lines, titles, grids,
 - A cell with a day number and an initial then marks at least one night for that parent, though it may be in another year or under a higher grid.
 - Each cell's date falls on its column's weekday, and its mark counts for that date while the grid is in force. A pattern's marks return after each whole cycle, and it marks nothing outside its first and last nights.
 - The year has each of its 365 or 366 nights once. Each is counted for one parent or as unresolved, and the counts add up.
-- A parent gets a night exactly when a grid names them and outranks every grid that names the other. So a tie at the top goes to neither, and reordering or repeating grids changes nothing.
+- A parent gets a night exactly when a grid names them and outranks every grid that names the other, or when no grid marks it and `otherwise` names them. So a tie at the top goes to neither, and reordering or repeating grids changes nothing.
+- `otherwise` changes no night that a grid marks, so it never takes one from the other parent or settles a conflict. With it, only a conflict leaves a night unresolved.
 - The grids that are found for a night are exactly the highest that mark it, so both sides of a conflict are among them.
-- The handovers are exactly the days when the parent differs from the night before, or the nights pass into or out of being unresolved. That includes January 1, if a grid marks the night before it.
+- The handovers are exactly the days when the parent differs from the night before, or the nights pass into or out of being unresolved. That includes January 1, if a grid marks the night before it or there's an `otherwise` line.
 
 **Stays.** Proved, of an `every` grid once it has been read:
 - A date, or a weekday such as the 4th Thursday or the last, is found in just the months that have it. `before` and `after` move it by one to seven days, to their weekday. Easter is a Sunday from March 22 to April 25.
@@ -154,4 +170,4 @@ Only tested: which Sunday is Easter, which is compared with another algorithm fo
 - A schedule that's refused, or a `--through` that's out of range, exits with 2 and prints no report. For any other, the exit code is 3 if writing the report fails, and otherwise 0 or 1 as described above. A closed pipe is the exception, since it ends the program at once with 141.
 - Once the command line is accepted, the exit code is 0 or 1 only if a report was written.
 
-Only tested: turning those results into text, and working out the monthly rows, the shares, the Total and Average under `--through`, the count of settled handovers, the Marked and Overridden columns and the warnings. Every line of the report, and every warning, is compared with an independent model, on generated schedules for the years 2 to 9998 with any order of priority and all three forms of grid. What `--through` prints is compared with the years' own reports, added up.
+Only tested: turning those results into text, and working out the monthly rows, the shares, the Total and Average under `--through`, the count of settled handovers, the Marked and Overridden columns, where `At all other times` is shown, and the warnings. Every line of the report, and every warning, is compared with an independent model, on generated schedules for the years 2 to 9998 with any order of priority and all three forms of grid, with and without `otherwise`. That a schedule without the line gets the same report as before is tested by that model and by saved reports. What `--through` prints is compared with the years' own reports, added up.
