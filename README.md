@@ -134,40 +134,56 @@ Priority, conflicts, handovers, the last table and the warnings treat all the st
 
 ## What's proved, and what's tested
 
-Each proof is about one step, and holds for every input to it on which it doesn't panic.
+The program reads a schedule, dates its cells, counts the nights and writes the report. Each proof covers one of those steps, for any input, unless the program crashes. No proof covers the whole way from the file to the printed page.
 
 **Reading.** Proved:
 - A kind's rank is its place in the priority line, kinds joined by `=` are equal, and each grid has the rank of the kind in its title. The parents' initials differ.
 - An `otherwise` line at the top is accepted only if it has just a parent's initial, and it stands for that parent. Without such a line, nobody gets the nights that no grid marks.
 - Each grid that's counted has the kind and name of its own title, with only blank lines and comments between the two.
-- A heading is accepted only if it names the seven weekdays in order. A lined-up row is accepted exactly when it has no tab and each word has one weekday to itself, and the word goes to that weekday alone. In a divided row, each field goes to the weekday in the same place. No word or field is dropped.
+- A heading is accepted only if it names the seven weekdays in order.
+- In a row that's lined up with spaces, each word goes to the one weekday that it's under. The row is refused if it has a tab, or a word doesn't have one weekday to itself.
+- In a row that's divided by bars or tabs, each field goes to the weekday in the same place. Neither kind of row loses a word or a field.
 - In a drawn grid, each row is the next week, and each cell has the number and the parent that its text gives.
 - The dates after `starting`, `from` and `through` are read as a pattern's first cell, first night and last night.
 
-Only tested: reading the whole file, and splitting it into lines, titles, grids, words and fields so that none is lost; pairing each initial with its parent's name; measuring the columns that a word takes up; splitting a title into its kind and name; ignoring case in a kind; reading the year in the file or after `--year` or `--through`, a month's name and the number of weeks; reading an `every` line and its rows, including turning `each month` into its days; handing what was read to the step that dates it; the wording of mistakes, including the hint about an invisible character; and, apart from a lined-up row, that correct text is accepted.
+Only tested:
+- That correct text is accepted, and how a mistake is worded.
+- That nothing is lost in reading the file and splitting it into lines, titles, grids, words and fields, and that each grid goes on to be dated as it was read.
+- Pairing each initial with its parent's name, splitting a title into its kind and name, and ignoring case in a kind.
+- Measuring the columns that a word takes up.
+- Reading a year, whether in the file or on the command line, a month's name and a number of weeks.
+- Reading an `every` line and its rows, and turning `each month` into its days.
 
 **Dating and counting.** Proved:
-- A drawn grid's cells are accepted exactly when there's a row for each week, each printed number is that of its cell's date, a pattern starts under its first weekday and has no numbered mark that's cut off in every cycle, and a month has no mark outside it.
-- A cell with a day number and an initial then marks at least one night for that parent, though it may be in another year or under a higher grid.
+- Once they're read, a drawn grid's cells are accepted exactly when there's a row for each week and each day number matches its cell's date. A month must also have no mark outside it. A pattern must also start on the weekday of its first column, and have no numbered mark that's cut off in every cycle.
+- A cell with a day number and an initial marks at least one night for that parent. That night may be in another year, under a higher grid, or in a later cycle and so on another day of the month.
 - Each cell's date falls on its column's weekday, and its mark counts for that date while the grid is in force. A pattern's marks return after each whole cycle, and it marks nothing outside its first and last nights.
 - The year has each of its 365 or 366 nights once. Each is counted for one parent or as unresolved, and the counts add up.
-- A parent gets a night exactly when a grid names them and outranks every grid that names the other, or when no grid marks it and `otherwise` names them. So a tie at the top goes to neither, and reordering or repeating grids changes nothing.
+- A parent gets a night exactly when a grid names them and outranks every grid that names the other, or when no grid marks it and `otherwise` names them. So a tie at the top goes to neither, and reordering or repeating grids never changes who has a night.
 - `otherwise` changes no night that a grid marks, so it never takes one from the other parent or settles a conflict. With it, only a conflict leaves a night unresolved.
-- The grids that are found for a night are exactly the highest that mark it, so both sides of a conflict are among them.
+- The grids that are picked to explain a night are exactly the highest that mark it, so both sides of a conflict are among them.
 - The handovers are exactly the days when the parent differs from the night before, or the nights pass into or out of being unresolved. That includes January 1, if a grid marks the night before it or there's an `otherwise` line.
 
 **Stays.** Proved, of an `every` grid once it has been read:
 - A date, or a weekday such as the 4th Thursday or the last, is found in just the months that have it. `before` and `after` move it by one to seven days, to their weekday. Easter is a Sunday from March 22 to April 25.
 - A stay begins on each such day whose year has a row and is within `since` and `until`, and it has that year's row alone. It has a night for each cell, or ends on the first `through` day on or after its first night.
 - No grid is accepted that has a stay of over 180 nights in any year up to 10000, and that check refuses no other grid.
-- Each night of the counted year, and the night before it, has the cell of the stay that it's in, or no mark if it's in none. No two stays of a grid share a night. That relies on the days of `each month` having one weekday and at most seven cells, which is checked whenever a grid is read.
+- Each night of the counted year, and the night before it, has the cell of the stay that it's in, or no mark if it's in none.
+- No two stays of a grid share a night. For `each month`, that relies on there being one weekday and at most seven cells, which is checked whenever a grid is read.
 
 Only tested: which Sunday is Easter, which is compared with another algorithm for every year, and the dates of a stay that belongs to the year 10000.
 
 **Reporting.** Proved:
 - The calendar, the Total row and the handovers are worked out from the same nights: those of the schedule that was read, in the year that was asked for.
 - Under `--through`, there's a row for each year that was asked for, and its numbers are those of the Total in that year's own report.
-- A schedule that's refused, or a `--through` that's out of range, exits with 2 and prints no report. For any other, the exit code is 3 if writing the report fails, and otherwise 0 or 1 as described above. A closed pipe is the exception, since it ends the program at once with 141.
+- If a mistake is found in the schedule, or `--through` is out of range, the program exits with 2 and prints no report. Otherwise, a schedule that was read gives 3 if its report can't be written, 1 if a night is unresolved, and 0 if none is. A closed pipe is the exception, since it ends the program at once with 141.
 - Once the command line is accepted, the exit code is 0 or 1 only if a report was written.
 
-Only tested: turning those results into text, and working out the monthly rows, the shares, the Total and Average under `--through`, the count of settled handovers, the Marked and Overridden columns, where `At all other times` is shown, and the warnings. Every line of the report, and every warning, is compared with an independent model, on generated schedules for the years 2 to 9998 with any order of priority and all three forms of grid, with and without `otherwise`. That a schedule without the line gets the same report as before is tested by that model and by saved reports. What `--through` prints is compared with the years' own reports, added up.
+Only tested:
+- Turning those results into text. That includes putting each number under the right parent's name, listing every unresolved night, and naming the grids, or `At all other times`, beside a handover or a conflict.
+- Working out the monthly rows, the shares, the Total and Average under `--through`, the count of settled handovers, the last table and the warnings.
+- That a schedule without `otherwise` gets the same report as before that line existed.
+
+The tests compare every line of the report, and every warning, with an independent model. They use generated schedules for the years 2 to 9998, with any order of priority and all three forms of grid, with and without `otherwise`. Some whole reports are also saved and compared. What `--through` prints is compared with the years' own reports, added up.
+
+How the report looks on a screen is neither proved nor tested. With Hebrew or Arabic names, each parent's total can show under the other's name, and with such initials the calendar's rows can be reversed. See [REVIEWS.md](REVIEWS.md).
