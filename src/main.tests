@@ -781,3 +781,30 @@ test "the holidays example gives what a week of M's does, and needs no date to s
     expect run_command("--year 2020", input: holidays_example).exit_code == 0
   })
 }
+
+const hebrew = """
+  year 2027
+  parent א שרה
+  parent ב דוד
+  priority חג > weekend
+  otherwise א
+
+  [weekend] Weekends
+  every 1st, 3rd Friday of each month
+  all ב ב
+
+  [חג] פסח
+  every April 16
+  all א
+  """
+
+// Each Hebrew word in it is between two invisible left-to-right marks.
+const hebrew_2027: Str = embed "golden/hebrew-2027.txt"
+
+test "Hebrew names and initials are printed between left-to-right marks" with scenarios {
+  with_tool(() => {
+    expect run_command("", input: hebrew) == CommandResult { exit_code: 0, stdout: hebrew_2027 }
+    expect run_command("", input: hebrew.replace("April 16", "February 29")).stderr
+      == "nights: warning: [\u{200e}חג\u{200e}] \u{200e}פסח\u{200e} (line 12) marks no night of 2027\n"
+  })
+}
