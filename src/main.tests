@@ -1,5 +1,6 @@
 // These tests run the real main on a simulated machine.
 import server/scenarios { CommandResult, run_command, start_command }
+import ./alphabets { Spelling }
 import ./drafts { Almanac, Drafts, Mark, ModelYear, Priority, write_schedule }
 
 const family: Str = embed "../examples/family.txt"
@@ -806,5 +807,26 @@ test "Hebrew names and initials are printed between left-to-right marks" with sc
     expect run_command("", input: hebrew) == CommandResult { exit_code: 0, stdout: hebrew_2027 }
     expect run_command("", input: hebrew.replace("April 16", "February 29")).stderr
       == "nights: warning: [\u{200e}חג\u{200e}] \u{200e}פסח\u{200e} (line 12) marks no night of 2027\n"
+  })
+}
+
+test "in any alphabet, all that's printed keeps its column, and right-to-left words are marked off" (
+  spelling: Spelling,
+  priority: Priority,
+  drafts: Drafts,
+  otherwise: Mark,
+  is_through: Bool,
+) with scenarios {
+  set_time_limit(120s)
+  (file, _) = write_schedule(Almanac(2028), priority, drafts, otherwise)
+  option = if is_through { "--through 2029" } else { "" }
+  with_tool(() => {
+    latin = run_command(option, input: file)
+    expect latin.exit_code <= 1
+    expect run_command(option, input: spelling.respell(file)) == CommandResult {
+      exit_code: latin.exit_code,
+      stdout: spelling.respell(latin.stdout, "\u{200e}"),
+      stderr: spelling.respell(latin.stderr, "\u{200e}"),
+    }
   })
 }
