@@ -16,6 +16,7 @@
 9. Each year's row under `--through` equals the Total in that year's own report.
 10. `otherwise` gives its parent every night that no grid marks, in any year, and never takes a night that the grids give to the other parent.
 11. A schedule without an `otherwise` line gets exactly the report that its grids alone give, with no trace of `At all other times`.
+12. In any script, each total shows under its own parent, and each date under its own weekday.
 
 ## Other rules
 - A file is one schedule, for two parents. Siblings who differ each get a file.
@@ -42,4 +43,5 @@
 - `--through` may name the counted year itself. Its range is checked after the schedule is read, so a mistake in the schedule is reported first.
 - Only LF and CR LF end a line. Text after another kind of break, such as a lone CR or a word processor's soft break, is an error, even in a comment. A line may begin with a page break.
 - A zero-width space, or a byte-order mark that doesn't open the file, isn't a blank. It's refused in a row, before a title or on an otherwise empty line.
+- Only a letter makes a name right-to-left. One with just Arabic digits or punctuation gets no left-to-right marks, and neither does a name in a message about a mistake.
 - Control characters in a name or a title are never printed as they are.

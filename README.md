@@ -17,6 +17,8 @@ After the report, each grid that marks no night of the counted year gets a warni
 
     nights: warning: [holiday] Easter (line 29) marks no night of 2028
 
+In a report or a warning, each initial, parent's name, kind and grid's name that has a right-to-left letter is printed between two left-to-right marks (U+200E). They're invisible and take up no column, and they keep each total under its parent and each date under its weekday in a word processor or a browser.
+
 ## Several years
 
 `--through YEAR` takes four digits, from the counted year to 30 years after it. In place of the report, it prints each year's overnights and their total, average and shares, and then the unresolved nights of all those years:
@@ -186,4 +188,4 @@ Only tested:
 
 The tests compare every line of the report, and every warning, with an independent model. They use generated schedules for the years 2 to 9998, with any order of priority and all three forms of grid, with and without `otherwise`. Some whole reports are also saved and compared. What `--through` prints is compared with the years' own reports, added up.
 
-How the report looks on a screen is neither proved nor tested. With Hebrew or Arabic names, each parent's total can show under the other's name, and with such initials the calendar's rows can be reversed. See [REVIEWS.md](REVIEWS.md).
+Generated schedules are also respelled in ten other alphabets, to test that every column stays in place and just the right-to-left words get their marks. How a screen then lays them out is neither proved nor tested.

@@ -1,7 +1,8 @@
 // Draws a year as twelve month grids, two across.
 import time
 import unicode
-import ./preamble { Preamble }
+import ./layout { isolated }
+import ./preamble { Person, Preamble }
 import ./tally { Night }
 import ./weekdays { Weekday, column_of, weekday_at, weekday_name }
 
@@ -14,12 +15,13 @@ pub fn draw(year: [Night], preamble: Preamble, first_column: Weekday) -> Text {
     month_lines(year.filter(night => night.date.month == index + 1), preamble, first_column)
   })
 
-  var text = "{preamble.first.initial} = {preamble.first.name}, "
-  text.add("{preamble.second.initial} = {preamble.second.name}, ? = unresolved\n")
+  var text = "{legend(preamble.first)}, {legend(preamble.second)}, ? = unresolved\n"
   for pair in months.chunks(2) { text.add("\n" + side_by_side(pair[0], pair[1])) }
 
   text
 }
+
+fn legend(person: Person) -> Text { "{isolated(person.initial)} = {isolated(person.name)}" }
 
 fn month_lines(month: [Night], preamble: Preamble, first_column: Weekday) -> List<Text> {
   first_day = month[0].date
@@ -33,7 +35,7 @@ fn month_lines(month: [Night], preamble: Preamble, first_column: Weekday) -> Lis
       "?"
     }
 
-    cells.push(unicode.pad_start("{night.date.day}", 2) + initial)
+    cells.push(unicode.pad_start("{night.date.day}", 2) + isolated(initial))
   }
 
   var lines: List<Text> = ["{time.month_names[first_day.month - 1]} {first_day.year.zero_pad(4)}"]

@@ -1,5 +1,4 @@
 import ./grids { Grid }
-import ./preamble { Person }
 import ./schedule { Schedule }
 import ./tally { Year, nights_of }
 

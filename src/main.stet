@@ -2,6 +2,7 @@
 import cli
 import io
 import system
+import unix { Stderr }
 import ./preamble { parse_year }
 import ./report { Report }
 import ./schedule { Schedule }
@@ -65,7 +66,9 @@ fn finish(text: Str, warnings: [Text], unresolved: Size) -> u8 {
     return complain(exit_lost_output, "the output is incomplete: {e}")
   }
 
-  for warning in warnings { Log.line("nights: warning: {system.unquoted_line(warning)}") }
+  // `Log.line` would escape a title's left-to-right marks. Its control characters were replaced
+  // when it was read.
+  for warning in warnings { _ = Stderr.write("nights: warning: {warning}\n") }
 
   if unresolved == 0 { return 0 }
   complain(exit_unresolved, "{unresolved.with_noun("night is", "nights are")} unresolved")

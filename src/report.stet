@@ -1,7 +1,7 @@
 // Writes out a year for people to read.
 import time { Date }
-import unicode
 import ./grids { Grid, Parent }
+import ./layout { format_table, isolated }
 import ./nights { top_grids }
 import ./preamble { Preamble }
 import ./schedule { Entry, Schedule }
@@ -71,8 +71,9 @@ fn Report.overnights(self) -> Text {
 }
 
 pub fn overnights_table(preamble: Preamble, take rows: List<List<Text>>) -> Text {
-  rows.insert(0, ["Overnights", preamble.first.name, preamble.second.name, "Unresolved", "Nights"])
-  unicode.format_table(rows, [:left, :right, :right, :right, :right])
+  (first, second) = (isolated(preamble.first.name), isolated(preamble.second.name))
+  rows.insert(0, ["Overnights", first, second, "Unresolved", "Nights"])
+  format_table(rows, [:left, :right, :right, :right, :right])
 }
 
 pub fn totals_row(label: Str, totals: Totals) -> List<Text> {
@@ -116,7 +117,7 @@ fn Report.sides(self, date: Date) -> Text {
   for at in top_grids(@layers, date.day_number()) {
     entry = @schedule.entries[at]
     parent = @layers[at].mark_on(date.day_number()) else panic("a top grid marks its night")
-    text.add("  {entry.title.name} (line {entry.line}) says {@name_of(parent)}\n")
+    text.add("  {isolated(entry.title.name)} (line {entry.line}) says {@name_of(parent)}\n")
   }
 
   text
@@ -139,13 +140,13 @@ fn Report.handovers(self) -> Text {
     ])
   }
 
-  "{heading}\n{unicode.format_table(rows, [])}"
+  "{heading}\n{format_table(rows, [])}"
 }
 
 // Names what decides a night.
 fn Report.source_of(self, date: Date) -> Text {
   names = top_grids(@layers, date.day_number()).map(at => @schedule.entries[at].title.name)
-  if not names.is_empty() { return Set.of(names).keys().join(", ") }
+  if not names.is_empty() { return Set.of(names).map(name => isolated(name)).join(", ") }
   if @schedule.otherwise() is none { "no grid" } else { other_times }
 }
 
@@ -176,7 +177,7 @@ fn Report.grid_summary(self) -> Text {
     rows.push([other_times, "{otherwise.line}", "{left_open}", "0"])
   }
 
-  unicode.format_table(rows, [:left, :right, :right, :right])
+  format_table(rows, [:left, :right, :right, :right])
 }
 
 // One for each grid that's left out of the year, in the file's order.
@@ -200,7 +201,8 @@ pub fn warning(entry: Entry, period: Str) -> Text {
 }
 
 fn Report.name_of(self, side: Parent?) -> Text {
-  if side is some(parent) { @schedule.preamble.person(parent).name } else { "(unresolved)" }
+  parent = side else return "(unresolved)"
+  isolated(@schedule.preamble.person(parent).name)
 }
 
 fn dated(date: Date) -> Text { "{weekday_name(date.weekday()).first_bytes(3)} {date}" }

@@ -5,6 +5,7 @@ import unicode
 import ./dating { Cell, Drawing, Rotation, Weeks }
 import ./days
 import ./grids { Grid, Parent, Rank }
+import ./layout { isolated }
 import ./preamble { Preamble, parse_year }
 import ./recurring { read_recurrence }
 import ./rows { Heading }
@@ -55,7 +56,7 @@ pub fn Entry.first_column(self) -> Weekday? {
 
 pub data Title { kind: Text, name: Text, rank: Rank }
 
-pub fn Title.heading(self) -> Text { "[{@kind}] {@name}" }
+pub fn Title.heading(self) -> Text { "[{isolated(@kind)}] {isolated(@name)}" }
 
 // The grid has the rank that the priority line gives to the kind in its title.
 spec fn is_ranked(entry: Entry, preamble: Preamble) -> Bool {
