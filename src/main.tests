@@ -830,3 +830,95 @@ test "in any alphabet, all that's printed keeps its column, and right-to-left wo
     }
   })
 }
+
+// The lines that follow these are numbered from 7.
+const otherwise_maria = """
+  year 2027
+  parent M Maria
+  parent D David
+  priority holiday > break > regular
+  otherwise M
+
+
+  """
+
+test "--through says in which years a pattern has run out" with scenarios {
+  weeks = """
+    [regular] Alternating weeks
+    repeat 2 weeks starting 2026-12-28 through 2027-12-31
+    Mon Tue Wed Thu Fri Sat Sun
+    M   M   M   M   M   M   M
+    D   D   D   D   D   D   D
+    """
+  expected = """
+    Overnights for 2027 through 2030
+
+    Overnights  Maria  David  Unresolved  Nights
+    2027          183    182           0     365
+    2028          366      0           0     366
+    2029          365      0           0     365
+    2030          365      0           0     365
+    Total        1279    182           0    1461
+    Average     319.8   45.5         0.0   365.3
+    Share       87.5%  12.5%        0.0%
+
+    Unresolved nights: 0
+
+    """
+  with_tool(() => {
+    expect run_command("--through 2030", input: otherwise_maria + weeks) == CommandResult {
+      exit_code: 0,
+      stdout: expected,
+      stderr: "nights: warning: [regular] Alternating weeks (line 8) marks no night of 2028, 2029, 2030\n",
+    }
+  })
+}
+
+test "--through takes a break's grids together, and lets an every grid skip years" with scenarios {
+  grids = """
+    [break] Spring break
+    month March 2027
+    Sun Mon Tue Wed Thu Fri Sat
+         1   2   3   4   5   6
+     7   8   9  10  11  12  13
+    14  15  16  17  18  19  20
+    21  22D 23D 24D 25  26  27
+    28  29  30  31
+
+    [break] Spring break
+    month March 2029
+    Sun Mon Tue Wed Thu Fri Sat
+                     1   2   3
+     4   5   6   7   8   9  10
+    11  12  13  14  15  16  17
+    18  19  20  21  22  23  24
+    25  26D 27D 28  29  30  31
+
+    [holiday] Independence Day
+    every July 4
+    odd D
+    """
+  expected = """
+    Overnights for 2027 through 2030
+
+    Overnights   \u{200e}سارة\u{200e}  \u{200e}داود\u{200e}  Unresolved  Nights
+    2027          361     4           0     365
+    2028          366     0           0     366
+    2029          362     3           0     365
+    2030          365     0           0     365
+    Total        1454     7           0    1461
+    Average     363.5   1.8         0.0   365.3
+    Share       99.5%  0.5%        0.0%
+
+    Unresolved nights: 0
+
+    """
+  top = otherwise_maria.replace("Maria", "سارة").replace("David", "داود")
+  with_tool(() => {
+    expect run_command("--through 2030", input: top + grids) == CommandResult {
+      exit_code: 0,
+      stdout: expected,
+      stderr: "nights: warning: [break] Spring break (line 8) marks no night of 2028, 2030\n",
+    }
+  })
+}
