@@ -1,4 +1,7 @@
-import ./drafts { Almanac, Drafts, Mark, ModelYear, Priority, write_schedule }
+import time
+import ./drafts {
+  Almanac, Draft, Drafts, Kind, Mark, ModelYear, Priority, short_names, write_schedule,
+}
 
 type Extra = Int where 0 <= it <= 3
 
@@ -10,15 +13,44 @@ fn tenths(count: Int, divisor: Int) -> Text {
   "{rounded / 10}.{rounded % 10}"
 }
 
-test "a summary is what one gets by adding up the years' own reports on paper" (
+// `unused` has the warnings of each year's own report, from the year `first` on, without their
+// years.
+fn gap_warnings(
+  drafts: [Draft],
+  line_numbers: [Int],
+  first: Int,
+  unused: [List<Text>],
+) -> List<Text> {
+  openings = List.filled_by(drafts.size, at => {
+    "{drafts[at].title()} (line {line_numbers[at]}) marks no night of "
+  })
+
+  var warnings = List<Text>()
+  for at, draft in drafts {
+    alike = List
+      .filled_by(drafts.size, other => other)
+      .filter(other => drafts[other].title() == draft.title())
+    if alike[0] != at or alike.all(other => drafts[other].shape is :recurring(_)) { continue }
+
+    var missing = List<Text>()
+    for offset, lines in unused {
+      if alike.all(other => lines.has(openings[other])) { missing.push("{first + offset}") }
+    }
+
+    if 0 < missing.size < unused.size { warnings.push(openings[at] + missing.join(", ")) }
+  }
+
+  warnings
+}
+
+fn check_summary(
   year: ModelYear,
   extra: Extra,
   priority: Priority,
-  drafts: Drafts,
+  drafts: [Draft],
   otherwise: Mark,
 ) {
-  set_time_limit(120s)
-  (file, _) = write_schedule(Almanac(year), priority, drafts, otherwise)
+  (file, line_numbers) = write_schedule(Almanac(year), priority, drafts, otherwise)
   schedule = Schedule.read(file)
   (first, last) = (year - 1, min(year - 1 + extra, 9999))
 
@@ -48,7 +80,71 @@ test "a summary is what one gets by adding up the years' own reports on paper" (
   expect words_of(overnights.lines()) == table
   expect rest == "Unresolved nights: {sums[2]}\n{unresolved}"
   expect summary.unresolved_count() == sums[2]
-  expect summary.warnings() == unused[0]
+
+  never_used = unused[0]
     .filter(line => unused.all(lines => lines.has(line)))
     .map(line => "{line}{first} through {last}")
+  expect summary.warnings() == never_used + gap_warnings(drafts, line_numbers, first, unused)
+}
+
+test "a summary is what one gets by adding up the years' own reports on paper" (
+  year: ModelYear,
+  extra: Extra,
+  priority: Priority,
+  drafts: Drafts,
+  otherwise: Mark,
+) {
+  set_time_limit(120s)
+  check_summary(year, extra, priority, drafts, otherwise)
+}
+
+test "so is a summary of grids that share one name and two kinds" (
+  extra: Extra,
+  priority: Priority,
+  drafts: Drafts,
+) {
+  set_time_limit(120s)
+  alike = drafts.map(draft => Draft { ..draft, kind: Kind.all[Int(draft.kind) % 2], name: :spring })
+  check_summary(2027, extra, priority, alike, :maria)
+}
+
+// A drawn grid that marks just February 1 of this year.
+fn drawn_in(year: Year) -> Text {
+  start = time.Date { year, month: 2, day: 1 }
+  heading = List.filled_by(7, at => short_names[(start.weekday() - 1 + at) % 7]).join(" ")
+  "repeat 1 week starting {start} through {start}\n{heading}\nD"
+}
+
+// The first title is on line 5, and its grid begins on line 6.
+fn warnings_of(titles: [Str], grids: [Text]) -> List<Text> {
+  var file = "year 2027\nparent M Maria\nparent D David\npriority holiday > été\n"
+  for at, title in titles { file.add("{title}\n{grids[at]}\n") }
+  schedule = Schedule.read(file)
+  Summary.new(schedule, 2027, 2029).warnings()
+}
+
+test "grids go together if their kinds differ only in case, and their names not at all" {
+  grids = [drawn_in(2027), drawn_in(2029)]
+  expect warnings_of(["[été] Camp", "[ ÉTÉ ]  Camp"], grids)
+    == ["[été] Camp (line 6) marks no night of 2028"]
+
+  other = each("[été] camp", "[holiday] Camp")
+  expect warnings_of(["[été] Camp", other], grids) == [
+    "[été] Camp (line 6) marks no night of 2028, 2029",
+    "{other} (line 10) marks no night of 2027, 2028",
+  ]
+}
+
+test "an every grid or an overridden night fills a year, and the first grid is the one named" {
+  titles = ["[été] Camp", "[holiday] Ski trip", "[été] Camp", "[été] Camp"]
+  grids: List<Text> = [
+    "every May 1\neven D",
+    "every February 1\nall M",
+    drawn_in(2027),
+    drawn_in(2031),
+  ]
+  expect warnings_of(titles, grids) == [
+    "[été] Camp (line 16) marks no night of 2027 through 2029",
+    "[été] Camp (line 6) marks no night of 2029",
+  ]
 }
