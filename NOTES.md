@@ -17,6 +17,7 @@
 10. `otherwise` gives its parent every night that no grid marks, in any year, and never takes a night that the grids give to the other parent.
 11. A schedule without an `otherwise` line gets exactly the report that its grids alone give, with no trace of `At all other times`.
 12. In any script, each total shows under its own parent, and each date under its own weekday.
+13. Under `--through`, no year in which a drawn schedule or holiday marks nothing goes unmentioned.
 
 ## Other rules
 - A file is one schedule, for two parents. Siblings who differ each get a file.
@@ -26,6 +27,7 @@
 - A month's grid may show the day numbers of the months beside it, which are checked, but an initial there is an error. A break that crosses months needs a grid for each.
 - A cell that's between two weekdays, under two, or beside another under the same one is an error, and is never given to the nearest.
 - Grids for other years are checked like the rest. One that marks no night of the counted year is flagged in the last table as well as by its warning. A grid whose nights are all overridden gets neither.
+- Under `--through`, grids whose names differ in case aren't taken together. The first grid that a warning names may be an `every` grid, or one that has a warning of its own.
 - Warnings come before the line that counts the unresolved nights, and there are none if the report couldn't be written.
 - January 1 is a handover if its night differs from December 31 before it, unless no grid marks that earlier night and there's no `otherwise` line to give it a parent.
 - An initial is one letter, and cells and `otherwise` must match its case. The parents' initials and names must differ by more than case. Keywords, kinds, months and weekdays are in any case.

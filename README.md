@@ -38,7 +38,13 @@ Share       75.6%  24.4%        0.0%
 Unresolved nights: 0
 ```
 
-Each year's row is the Total of that year's own report. Averages are rounded to a tenth, with halves going up. It exits with 1 if any of the years has an unresolved night. Only a grid that marks no night in any of them gets a warning, which ends "marks no night of 2027 through 2030".
+Each year's row is the Total of that year's own report. Averages are rounded to a tenth, with halves going up. It exits with 1 if any of the years has an unresolved night.
+
+A grid that marks no night in any of the years gets a warning, which ends "marks no night of 2027 through 2030". After those come the warnings about drawn grids that miss some years. Grids are taken together if they have the same kind, in any case, and the same name. If any of them is drawn, and together they mark nights in some of the years but not in others, there's one warning, with the first grid's title and line:
+
+    nights: warning: [regular] Alternating weeks (line 8) marks no night of 2028, 2029, 2030
+
+An overridden night counts as marked. **Only whole years are noticed.** A pattern that begins or ends within a year leaves the rest of that year to lower grids or `otherwise`, with no warning.
 
 ## Writing a schedule
 
@@ -122,7 +128,7 @@ all D D
 
 One `Friday before` or `Monday after`, with any weekday, may go in front. It moves the day by one to seven days, so `Sunday after Easter` is a week after Easter. Words are in any case, and months and weekdays may be cut to three letters. A year or month that lacks the day, such as February 29 or a 5th Friday, is skipped. A day that never exists, such as April 31, is a mistake.
 
-**School dates and other movable feasts need drawing.** A break that the school sets each year, Passover, Ramadan, Diwali or Orthodox Easter takes a `month` or `repeat` grid for each year, including each year that `--through` counts. Leaving out one of those years gives no warning.
+**School dates and other movable feasts need drawing.** A break that the school sets each year, Passover, Ramadan, Diwali or Orthodox Easter takes a `month` or `repeat` grid for each year, including each year that `--through` counts. Give them all the same title, and `--through` warns of just the years that were left out.
 
 **A stay** begins on each such day. Its year is that of the day named, ignoring any `before` or `after`, so the stay of `Thursday before January 1` that begins in December 2027 is that of 2028.
 

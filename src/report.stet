@@ -192,7 +192,13 @@ pub fn Report.warnings(self) -> List<Text> {
 
 // Whether the grid at this position in the file marks any night of the year.
 pub fn Report.is_marked_by(self, at: Size) -> Bool {
+  require at < @layers.size
+  claim result == @nights.any(night => @layers[at].mark_on(night.date.day_number()) is not none)
+
+  // --through asks this of each drawn grid in each year, and most are for another year.
   grid = @layers[at]
+  new_year = Date { year: @year, month: 1, day: 1 }.day_number()
+  if grid.last_night < new_year or grid.first_night >= new_year + @nights.size { return false }
   @nights.any(night => grid.mark_on(night.date.day_number()) is not none)
 }
 

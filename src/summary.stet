@@ -1,4 +1,5 @@
 // Adds up several years, for --through. Each year's numbers come from that year's own report.
+import unicode
 import ./report { Report, overnights_table, totals_row, share_row, unresolved_list, warning }
 import ./schedule { Schedule }
 import ./tally { Totals, Year }
@@ -13,6 +14,21 @@ pub fn is_in_range(first_year: Year, last_year: Year) -> Bool {
 
 type Average = Decimal(1)
 
+// The positions in the file of the grids that have one kind and one name, and the counted years in
+// which none of them marks a night.
+data Series { grids: List<Size>, missing_years: List<Year> = [] }
+
+// Those that have a drawn grid, in the file's order. An `every` grid only skips a year by its rule.
+fn drawn_series(schedule: Schedule) -> List<Series> {
+  entries = schedule.entries
+  List
+    .filled_by(entries.size, at => Size(at))
+    .group_by(at => (unicode.name_key(entries[at].title.kind), entries[at].title.name))
+    .values()
+    .filter(grids => grids.any(at => entries[at].form is :drawn(..)))
+    .map(grids => Series { grids })
+}
+
 // `is_used` says of each grid whether it marks a night of any of the years.
 pub type Summary {
   schedule: read Schedule,
@@ -21,6 +37,7 @@ pub type Summary {
   years: List<Totals>,
   unresolved_lines: Text,
   is_used: List<Bool>,
+  series: List<Series>,
 }
   claim @years.size == @last_year - @first_year + 1
 
@@ -33,15 +50,18 @@ pub fn Summary.new(schedule: Schedule, first_year: Year, last_year: Year) -> Sum
   claim result.first_year == first_year and result.last_year == last_year
 
   var years = List<Totals>(), unresolved_lines = ""
-  var is_used = List.filled(schedule.entries.size, false)
+  var is_used = List.filled(schedule.entries.size, false), series = drawn_series(schedule)
   for year in first_year..last_year + 1 {
     report = Report.new(schedule, year)
     years.push(report.totals())
     unresolved_lines.add(report.unresolved_lines())
     for at in 0..is_used.size { is_used[at] = is_used[at] or report.is_marked_by(at) }
+    for edit alike in series {
+      if not alike.grids.any(at => report.is_marked_by(at)) { alike.missing_years.push(year) }
+    }
   }
 
-  Summary { schedule, first_year, last_year, years, unresolved_lines, is_used }
+  Summary { schedule, first_year, last_year, years, unresolved_lines, is_used, series }
 }
 
 fn Summary.totals(self) -> Totals {
@@ -94,11 +114,18 @@ fn Summary.average(self, count: Int) -> Text {
   "{average}"
 }
 
-// One for each grid that's left out of all the years, in the file's order.
+// One for each grid that's left out of all the years, and then one for each series that's left out
+// of just some. Each of those lists is in the file's order.
 pub fn Summary.warnings(self) -> List<Text> {
   var warnings = List<Text>()
   for at, entry in @schedule.entries {
     if not @is_used[at] { warnings.push(warning(entry, @period())) }
+  }
+
+  for alike in @series {
+    if not (0 < alike.missing_years.size < @years.size) { continue }
+    period = alike.missing_years.map(year => "{year}").join(", ")
+    warnings.push(warning(@schedule.entries[alike.grids[0]], period))
   }
 
   warnings

@@ -27,6 +27,12 @@ code=0
 test "$code" = 1
 test "$(grep -c 'marks no night of 2025$' err)" = 2000
 
+# They all begin in the last of 31 years, so each gets a warning that lists the other 30.
+code=0
+"$PROGRAM" many.txt --year 1996 --through 2026 > out 2> err || code=$?
+test "$code" = 1
+test "$(grep -c 'marks no night of 1996, 1997, .*, 2025$' err)" = 2000
+
 # One rotation alternates weeks from the year 1 until after the year 9999.
 awk -v top="$top" 'BEGIN {
   print top "\n[regular] Long\nrepeat 522000 weeks starting 0001-01-01\nM T W T F S S"
