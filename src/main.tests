@@ -922,3 +922,27 @@ test "--through takes a break's grids together, and lets an every grid skip year
     }
   })
 }
+
+// This week is on line 13.
+fn thanksgiving_with(week: Str) -> Text {
+  otherwise_maria + """
+    [holiday] Thanksgiving
+    month November 2027
+    Sun Mon Tue Wed Thu Fri Sat
+          1   2   3   4   5   6
+      7   8   9  10  11  12  13
+     14  15  16  17  18  19  20
+    {week}
+     28  29  30
+    """
+}
+
+test "dashes between two marks aren't taken for empty cells" with scenarios {
+  with_tool(() => {
+    expect run_command("", input: thanksgiving_with(" 21  22  23 24D -   -   27D"))
+      == CommandResult {
+        exit_code: 2,
+        stderr: "nights: standard input, line 13: a dash can't be told from a range, so use a dot or mark each night\n",
+      }
+  })
+}
