@@ -194,7 +194,7 @@ spec fn says(text: Str, cell: Cell, preamble: Preamble) -> Bool {
   cell.number == text[..digits].to_int() and match cell.mark {
     some(:first) => rest == preamble.first.initial
     some(:second) => rest == preamble.second.initial
-    none => rest is "" | "." | "-"
+    none => rest is "" | "."
   }
 }
 

@@ -304,3 +304,35 @@ test "otherwise is a mistake below the first title" {
   )
   expect mistake_in("{above}otherwise M").starts_with("{5 + above.count("\n")}: ")
 }
+
+// A word processor turns a hyphen into one of the others.
+table Dash | text: Str {
+  hyphen   | "-"
+  en_dash  | "\u{2013}"
+  em_dash  | "\u{2014}"
+  minus    | "\u{2212}"
+}
+
+test "a dash anywhere in any grid's row is a mistake that says what to write" (
+  draft: Draft,
+  dash: Dash,
+  row_choice: u8,
+  column_choice: u8,
+  is_typed_over: Bool,
+) {
+  (text, line_numbers) = write_schedule(Almanac(2027), Priority { levels: [0, 1, 2, 3] }, [draft])
+  var lines: List<Text> = text.lines().map(line => copy line)
+  first_row = if draft.shape is :recurring(_) { line_numbers[0] } else { line_numbers[0] + 1 }
+  at = first_row + Int(row_choice) % (lines.size - first_row)
+  row = lines[at]
+  column = Int(column_choice) % (row.size + 1)
+  rest = if is_typed_over and column < row.size { column + 1 } else { column }
+  lines[at] = "{row[..column]}{dash.text}{row[rest..]}"
+
+  _ = Schedule.read(lines.join("\n")) catch mistake {
+    expect mistake.line == at + 1 and mistake.message.ends_with("use a dot or mark each night")
+    return
+  }
+
+  panic("the schedule was accepted")
+}
