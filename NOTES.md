@@ -35,7 +35,7 @@
 - The row `At all other times` counts only the nights that `otherwise` gave, and not those that a grid gives to the same parent.
 - Shares are of the whole year, or of all the years under `--through`, unresolved nights included. Each is rounded to a tenth by itself, so they may not add up to exactly 100%.
 - The printed weeks begin on the same weekday as the first grid that has a weekday heading, or else on Sunday.
-- A dash isn't a cell of an `every` grid, since `M - D` could be read as a range.
+- A dash of any length, or a minus sign, is refused in a row. So is a Markdown table's rule.
 - A list such as `1st, 3rd` needs its commas. A month or a weekday may be cut to any length from three letters, as in `Sept` or `Thurs`.
 - A day that exists but never gets a stay, such as February 29 with only an `odd` row, isn't a mistake. Its grid gets the usual warning.
 - The limit of 180 nights ignores years that have no stay, whether `since` and `until` leave them out or they have no row.

@@ -78,7 +78,7 @@ Sun Mon Tue Wed Thu Fri Sat
 - `month November 2027` needs every week of that month, and the first row holds the 1st.
 - `repeat 2 weeks starting 2026-12-28` is a rotating pattern, and the date is that of its first cell. It runs from then on. To limit it, add `from 2027-01-01`, `through 2027-08-19` or both, in that order. Both of those nights are included.
 
-**A cell** has the initial of the parent with whom the children sleep that night (`D`), a day number (`24`), both (`24D`), or neither (blank, `.` or `-`). Its position gives its date, and a number is only checked against that. In a pattern, numbers are those of the first cycle, and a cell that has both is a mistake if `from` and `through` cut it off in every cycle. A bare initial that's cut off is ignored. A blank line ends a grid, so put a dot in a week that has nothing else.
+**A cell** has the initial of the parent with whom the children sleep that night (`D`), a day number (`24`), both (`24D`), or neither (blank or `.`). Its position gives its date, and a number is only checked against that. In a pattern, numbers are those of the first cycle, and a cell that has both is a mistake if `from` and `through` cut it off in every cycle. A bare initial that's cut off is ignored. A blank line ends a grid, so put a dot in a week that has nothing else. A dash is a mistake anywhere in any grid's row, since `24D - - 27D` looks like a range. Use a dot, or mark each night.
 
 Line each cell up under its weekday with spaces, in a fixed-width font. Or divide the heading and every row with `|`, or with tabs as a spreadsheet does.
 

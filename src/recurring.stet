@@ -4,6 +4,7 @@ import unicode
 import ./days { Anchor, NamedDay, Ordinal, Shift, parse_month, parse_weekday }
 import ./grids { Marks, Parent }
 import ./preamble { Preamble, parse_year }
+import ./rows { check_no_dash }
 import ./source { Line }
 import ./stays { Recurrence, StayYear, max_monthly_nights, max_nights }
 import ./tally { Year }
@@ -167,6 +168,7 @@ fn read_rows(
 
   var odd: Marks? = none, even: Marks? = none
   for row in rows {
+    check_no_dash(row)
     label = row.keyword()
     if label[..] is not "all" | "odd" | "even" {
       fail row.mistake("expected a row that begins with all, odd or even")

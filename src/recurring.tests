@@ -94,9 +94,11 @@ test mistake_in {
 }
 
 test "a cell is an initial or a dot, and nothing else" {
-  cell = each("4D", "4", "-", "d", "DD", "D,", "|", "\u{200b}")
+  cell = each("4D", "4", "d", "DD", "D,", "|", "\u{200b}")
   expect mistake_in("July 4\nall M {cell}")
     == "7: can't read \"{cell}\": a cell here is M, D or a dot, with no day number"
+  expect mistake_in("July 4\nall M - D")
+    == "7: a dash can't be told from a range, so use a dot or mark each night"
 }
 
 test "the rows are all, or one or both of odd and even" {

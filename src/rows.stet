@@ -106,6 +106,13 @@ fn not_a_heading(line: Line) -> source.Mistake {
   line.mistake("expected the seven weekdays in order, as in \"Sun Mon Tue Wed Thu Fri Sat\"")
 }
 
+// "24D - - 27D" would look like four nights and mark two. This goes for an `every` grid's rows too.
+pub fn check_no_dash(row: Line) {
+  if row.text.chars.any(char => char == '\u{2212}' or unicode.category(char) == :dash_punctuation) {
+    fail row.mistake("a dash can't be told from a range, so use a dot or mark each night")
+  }
+}
+
 // The text under each of the seven weekdays, which is empty where there's none.
 pub fn Heading.cells_of(self, row: Line) -> List<Text> {
   claim if succeeds { result.size == 7 }

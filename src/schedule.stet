@@ -8,7 +8,7 @@ import ./grids { Grid, Parent, Rank }
 import ./layout { isolated }
 import ./preamble { Preamble, parse_year }
 import ./recurring { read_recurrence }
-import ./rows { Heading }
+import ./rows { Heading, check_no_dash }
 import ./source { Line }
 import ./stays { Recurrence }
 import ./tally { Year }
@@ -218,6 +218,7 @@ fn read_drawing(opening: Line, body: [Line], preamble: Preamble) -> Drawing {
   heading = Heading.read(body[0])
   var cells = List<Cell>()
   for row in body[1..] {
+    check_no_dash(row)
     for text in heading.cells_of(row) { cells.push(read_cell(text, row, preamble)) }
   }
 
@@ -231,7 +232,7 @@ fn read_cell(text: Str, row: Line, preamble: Preamble) -> Cell {
   digits = text.bytes.find_where(byte => not byte.is_digit()) else text.size
   initial = unicode.trim(text[digits..])
   mark = preamble.parent_with(initial)
-  if digits > 2 or (mark is none and initial is not "" | "." | "-") {
+  if digits > 2 or (mark is none and initial is not "" | ".") {
     initials = "{preamble.first.initial} or {preamble.second.initial}"
     fail row.mistake("can't read \"{text}\": a cell has a day number, {initials}, both, or a dot")
   }

@@ -33,7 +33,7 @@ test "a title can be repeated, and cells can be numbered, marked or empty" {
     [Holiday] Ski   trip
     month feb 2027
     Mo  Tu  We  Th  Fr  Sa  Su
-    1   2M  M   -   5.      07E\u{301}
+    1   2M  M   .   5.      07E\u{301}
     # A comment doesn't end a grid.
     .
     15É
