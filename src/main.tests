@@ -946,3 +946,12 @@ test "dashes between two marks aren't taken for empty cells" with scenarios {
       }
   })
 }
+
+test "an initial that's one blank after its number isn't given to the next day" with scenarios {
+  with_tool(() => {
+    expect run_command("", input: thanksgiving_with(" 21  22  23  24 D")) == CommandResult {
+      exit_code: 2,
+      stderr: "nights: standard input, line 13: \"24 D\" could be one cell or two, so write 24D, or give the initial its own day number\n",
+    }
+  })
+}
