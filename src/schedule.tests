@@ -336,3 +336,36 @@ test "a dash anywhere in any grid's row is a mistake that says what to write" (
 
   panic("the schedule was accepted")
 }
+
+// A pattern whose first cell is Monday the 8th, and whose one row is on line 8.
+fn mistake_in_row(heading: Str, row: Str) -> Text {
+  mistake_in("[regular] Weeks\nrepeat 1 week starting 2027-02-08\n{heading}\n{row}")
+}
+
+test "wherever it falls, an initial one blank after a number is a mistake, and two blanks aren't" {
+  heading =
+    each("M T W T F S S", "Mo Tu We Th Fr Sa Su", week.trim(), "Mon Tue Wed Thu Fri Sat Sun")
+  blank = each(" ", "\u{a0}", "\u{3000}")
+  initial = each("M", "É")
+  for indent in 0..28 {
+    for number in ["8", "09", "10", "11", "12", "13", "14"] {
+      start = "{" ".repeat(indent)}{number}{blank}"
+      expect mistake_in_row(heading, start + initial).starts_with(
+        "8: \"{number} {initial}\" could be one cell or two, so write {number}{initial},"
+      )
+      expect not mistake_in_row(heading, start + blank + initial).contains("one cell or two")
+    }
+  }
+}
+
+test mistake_in_row {
+  "Mo Tu We Th Fr Sa Su", "8  M  10  É"          => "no mistake"
+  "Mo Tu We Th Fr Sa Su", "8M É   M 11 . 13 14É" => "no mistake"
+  "Mo Tu We Th Fr Sa Su", "8. É"                 => "no mistake"
+  "M|T|W|T|F|S|S", "8 M|9 É|||||"                => "no mistake"
+  "M\tT\tW\tT\tF\tS\tS", "8 M\t9\tÉ\t\t\t\t"     => "no mistake"
+  "M|T|W|T|F|S|S", "8 M"                         => "8: expected 6 bars, as in the heading, but found 0"
+  "M T W T F S S", "8\tM"                        => "8: this row has a tab, but its heading uses spaces"
+  "M T W T F S S", "8 M |"                       => `8: can't read "|": a cell has a day number, M or É, both, or a dot`
+  "M T W T F S S", "8 X"                         => `8: can't read "X": a cell has a day number, M or É, both, or a dot`
+}
