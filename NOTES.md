@@ -26,6 +26,7 @@
 - A pattern marks nothing before its first cell, and a `from` date earlier than that is an error. It needs no `through`, even for a holiday, and then recurs until 9999-12-31.
 - A month's grid may show the day numbers of the months beside it, which are checked, but an initial there is an error. A break that crosses months needs a grid for each.
 - A cell that's between two weekdays, under two, or beside another under the same one is an error, and is never given to the nearest.
+- In a row that's lined up with spaces, `24 D` is refused wherever its two parts fall, even under a heading as narrow as `S M T W T F S`. A no-break or a wide space is one blank.
 - Grids for other years are checked like the rest. One that marks no night of the counted year is flagged in the last table as well as by its warning. A grid whose nights are all overridden gets neither.
 - Under `--through`, grids whose names differ in case aren't taken together. The first grid that a warning names may be an `every` grid, or one that has a warning of its own.
 - Warnings come before the line that counts the unresolved nights, and there are none if the report couldn't be written.

@@ -80,7 +80,7 @@ Sun Mon Tue Wed Thu Fri Sat
 
 **A cell** has the initial of the parent with whom the children sleep that night (`D`), a day number (`24`), both (`24D`), or neither (blank or `.`). Its position gives its date, and a number is only checked against that. In a pattern, numbers are those of the first cycle, and a cell that has both is a mistake if `from` and `through` cut it off in every cycle. A bare initial that's cut off is ignored. A blank line ends a grid, so put a dot in a week that has nothing else. A dash is a mistake anywhere in any grid's row, since `24D - - 27D` looks like a range. Use a dot, or mark each night.
 
-Line each cell up under its weekday with spaces, in a fixed-width font. Or divide the heading and every row with `|`, or with tabs as a spreadsheet does.
+Line each cell up under its weekday with spaces, in a fixed-width font. Or divide the heading and every row with `|`, or with tabs as a spreadsheet does. Between bars or tabs, `24 D` is one cell. In a row that's lined up with spaces it's a mistake, since the `D` can fall under the next weekday, so write `24D`. With two blanks or more, they're two cells.
 
 Hebrew and Arabic initials count in the order they were typed, though an editor may show their row from right to left. Give such cells day numbers, so that one under the wrong weekday is caught.
 

@@ -113,6 +113,22 @@ pub fn check_no_dash(row: Line) {
   }
 }
 
+// Between bars "24 D" is one cell, but lined up with spaces, its D can fall under the next weekday.
+pub fn Heading.check_no_split_cell(self, row: Line, is_initial: fn(Str) -> Bool) {
+  if @layout is not :aligned(_) or row.text.has('|') or row.text.has('\t') { return }
+
+  // Two blanks in a row have an empty part between them.
+  parts = unicode.split_where(row.text, char => char.is_space())
+  for at in 1..parts.size {
+    (number, initial) = (parts[at - 1], parts[at])
+    if number.size <= 2 and number.parse_digits(10) is not none and is_initial(initial) {
+      fail row.mistake(
+        "\"{number} {initial}\" could be one cell or two, so write {number}{initial}, or give the initial its own day number"
+      )
+    }
+  }
+}
+
 // The text under each of the seven weekdays, which is empty where there's none.
 pub fn Heading.cells_of(self, row: Line) -> List<Text> {
   claim if succeeds { result.size == 7 }

@@ -219,6 +219,7 @@ fn read_drawing(opening: Line, body: [Line], preamble: Preamble) -> Drawing {
   var cells = List<Cell>()
   for row in body[1..] {
     check_no_dash(row)
+    heading.check_no_split_cell(row, word => preamble.parent_with(word) is not none)
     for text in heading.cells_of(row) { cells.push(read_cell(text, row, preamble)) }
   }
 
