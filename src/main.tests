@@ -955,3 +955,26 @@ test "an initial that's one blank after its number isn't given to the next day" 
     }
   })
 }
+
+const pasted_2027: Str = embed "golden/pasted-2027.txt"
+
+test "a kind or a name that's pasted with a direction mark is read without it" with scenarios {
+  pasted = """
+    year 2027
+    parent M Maria
+    parent D David
+    priority חג\u{200f}
+    otherwise M
+
+    [חג\u{200f}] Passover
+    every April 22
+    all D
+
+    [חג] פסח\u{200f}
+    every April 23
+    all D
+    """
+  with_tool(() => {
+    expect run_command("", input: pasted) == CommandResult { exit_code: 0, stdout: pasted_2027 }
+  })
+}
