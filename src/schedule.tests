@@ -369,3 +369,62 @@ test mistake_in_row {
   "M T W T F S S", "8 M |"                       => `8: can't read "|": a cell has a day number, M or É, both, or a dot`
   "M T W T F S S", "8 X"                         => `8: can't read "X": a cell has a day number, M or É, both, or a dot`
 }
+
+table DirectionMark | text: Str {
+  left_to_right     | "\u{200e}"
+  right_to_left     | "\u{200f}"
+  arabic_letter     | "\u{61c}"
+}
+
+data Paste { mark: DirectionMark, line_choice: u8, column_choice: u8 }
+
+test "direction marks among the kinds and names change nothing" (
+  priority: Priority,
+  drafts: Drafts,
+  pastes: List<Paste>,
+) {
+  (text, line_numbers) = write_schedule(Almanac(2027), priority, drafts)
+  var lines = text.lines().map(line => line.char_list().map(char => "{char}"))
+
+  // The names come after "parent M ", the kinds after "priority ", and a title after "[".
+  var starts: List<(Int, Int)> = [(1, 9), (2, 9), (3, 9)]
+  for opening in line_numbers { starts.push((opening - 2, 1)) }
+  for paste in pastes {
+    (at, start) = starts[Int(paste.line_choice) % starts.size]
+    column = start + Int(paste.column_choice) % (lines[at].size - start + 1)
+    lines[at].insert(column, paste.mark.text)
+  }
+
+  expect Schedule.read(lines.map(line => line.join("")).join("\n")) == Schedule.read(text)
+}
+
+test "a direction mark neither makes a name nor tells two apart" {
+  mark = each(DirectionMark.all).text
+  (right, wrong) = each(
+    ("Maria", "{mark}"),
+    ("Maria", "{mark} E{mark}\u{301}lise"),
+    ("regular", "{mark}"),
+    ("regular", "holiday {mark}"),
+    ("Ski trip", "{mark}"),
+  )
+
+  file = "{top}{february}M\n.\n.\n.".replace(right, wrong)
+  _ = Schedule.read(file.replace(mark, "")) catch Mistake(expected) {
+    _ = Schedule.read(file) catch Mistake(mistake) {
+      expect mistake == expected
+      return
+    }
+  }
+
+  panic("the schedule was accepted")
+}
+
+test "a kind that's typed alike in both places is found, whatever invisible character it has" {
+  for code in 0..0x2070 {
+    char = Char.of(u32(code)) else panic("these are all characters")
+    if unicode.char_width(char) > 0 or char.is_space() { continue }
+
+    file = "{top}{february}M\n.\n.\n.".replace("holiday", "holi{char}day")
+    expect Schedule.read(file).entries[0].title.rank == 0
+  }
+}
