@@ -47,4 +47,5 @@
 - Only LF and CR LF end a line. Text after another kind of break, such as a lone CR or a word processor's soft break, is an error, even in a comment. A line may begin with a page break.
 - A zero-width space, or a byte-order mark that doesn't open the file, isn't a blank. It's refused in a row, before a title or on an otherwise empty line.
 - Only a letter makes a name right-to-left. One with just Arabic digits or punctuation gets no left-to-right marks, and neither does a name in a message about a mistake.
-- Control characters in a name or a title are never printed as they are.
+- Control characters and direction overrides in a name or a kind are replaced by U+FFFD, before it's compared or printed.
+- A name or a kind that has nothing but direction marks is missing, and two that differ only by them are the same. A direction mark beside an initial or a keyword is a mistake, so a printed calendar with right-to-left initials can't be pasted back as a grid.

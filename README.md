@@ -74,6 +74,8 @@ Sun Mon Tue Wed Thu Fri Sat
 
 **The top** gives the year, each parent's initial and name, and the kinds of grid from the highest priority to the lowest. The kinds are your own words, and `=` makes two equal, as in `birthday = holiday > regular`. A line that begins with `#` is a comment. To leave a grid out, put `#` before its title and each of its lines. The top may also say who has the children [at all other times](#at-all-other-times).
 
+The invisible direction marks that come with pasted Hebrew and Arabic (U+200E, U+200F and U+061C) are dropped from kinds, parents' names and grids' names, before they're compared or printed.
+
 **A title**, `[kind] Name`, goes above each grid, and a grid without its own is a mistake. Titles may repeat, so a break that crosses months gives the same title twice. A grid either [comes back every year](#holidays-that-come-back-every-year), or is drawn. A drawn grid is one of these lines, then the seven weekdays starting from any of them, then a row for each week:
 - `month November 2027` needs every week of that month, and the first row holds the 1st.
 - `repeat 2 weeks starting 2026-12-28` is a rotating pattern, and the date is that of its first cell. It runs from then on. To limit it, add `from 2027-01-01`, `through 2027-08-19` or both, in that order. Both of those nights are included.

@@ -1,9 +1,8 @@
 // Reads the lines at the top of a schedule, which give the year, the parents, the priorities and
 // who has the children at all other times.
-import printf
 import unicode
 import ./grids { Parent, Rank }
-import ./source { Line, Mistake }
+import ./source { Line, Mistake, tidied }
 import ./tally { Year }
 
 pub data Person { initial: Text, name: Text }
@@ -65,7 +64,7 @@ spec fn has_kind(kinds: [Str], key: Str) -> Bool {
 pub fn Preamble.read(lines: [Line]) -> Preamble {
   claim if succeeds {
     every line in lines {
-      if is_priority(line) { states_ranks(line.rest(), result.ranks) }
+      if is_priority(line) { states_ranks(tidied(line.rest()), result.ranks) }
     }
   }
 
@@ -97,7 +96,9 @@ pub fn Preamble.read(lines: [Line]) -> Preamble {
   var otherwise_at: Size? = none
   for at, line in lines {
     invariant every earlier in lines[..at] {
-      if is_priority(earlier) { ranks is some(given) and states_ranks(earlier.rest(), given) }
+      if is_priority(earlier) {
+        ranks is some(given) and states_ranks(tidied(earlier.rest()), given)
+      }
     }
 
     invariant ranks is none or any earlier in lines[..at] { is_priority(earlier) }
@@ -168,8 +169,9 @@ fn read_person(line: Line, earlier: [Person]) -> Person {
   if earlier.size == 2 { fail line.mistake("a schedule has only two parents") }
 
   rest = line.rest()
-  (initial, some(name)) = rest.cut(' ') else fail not_a_parent(line)
-  if initial.char_count() != 1 or not initial.chars.all(unicode.is_letter) {
+  (initial, some(typed_name)) = rest.cut(' ') else fail not_a_parent(line)
+  name = tidied(typed_name)
+  if initial.char_count() != 1 or not initial.chars.all(unicode.is_letter) or name.is_empty() {
     fail not_a_parent(line)
   }
 
@@ -183,7 +185,7 @@ fn read_person(line: Line, earlier: [Person]) -> Person {
     }
   }
 
-  Person { initial, name: printf.replace_control_chars(name) }
+  Person { initial, name }
 }
 
 fn not_a_parent(line: Line) -> Mistake {
@@ -191,10 +193,10 @@ fn not_a_parent(line: Line) -> Mistake {
 }
 
 fn read_ranks(line: Line) -> Map<Text, Rank> {
-  claim if succeeds { states_ranks(line.rest(), result) }
+  claim if succeeds { states_ranks(tidied(line.rest()), result) }
 
   var ranks = Map<Text, Rank>()
-  order = line.rest()
+  order = tidied(line.rest())
   places = order.split('>').list()
   for rank, equals in places {
     invariant every higher in 0..rank {

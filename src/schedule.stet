@@ -1,5 +1,4 @@
 // Reads a whole schedule file. README.md describes the format.
-import printf
 import time { Date, YearMonth }
 import unicode
 import ./dating { Cell, Drawing, Rotation, Weeks }
@@ -9,7 +8,7 @@ import ./layout { isolated }
 import ./preamble { Preamble, parse_year }
 import ./recurring { read_recurrence }
 import ./rows { Heading, check_no_dash }
-import ./source { Line }
+import ./source { Line, tidied }
 import ./stays { Recurrence }
 import ./tally { Year }
 import ./weekdays { Weekday }
@@ -154,7 +153,7 @@ fn read_title(line: Line, preamble: Preamble) -> Title {
     preamble.ranks.get(unicode.name_key(result.kind)) == result.rank
   }
 
-  text = printf.replace_control_chars(unicode.words(line.text).join(" "))
+  text = tidied(line.text)
   (kind, some(name)) = text.trim_prefix("[").cut(']') else fail not_a_title(line)
   if name.is_blank() { fail not_a_title(line) }
   rank =

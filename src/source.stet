@@ -1,4 +1,5 @@
 // The lines of a schedule file, and the mistakes that point at them.
+import printf
 import unicode
 
 pub data Line { number: Int, text: Str }
@@ -55,4 +56,13 @@ pub fn Line.keyword(self) -> Text { (unicode.words(@text).first() else "").lower
 pub fn Line.rest(self) -> Text {
   words = unicode.words(@text)
   if words.is_empty() { "" } else { words[1..].join(" ") }
+}
+
+// Kinds and names go through this before they're compared or printed. It drops the invisible
+// direction marks of pasted Hebrew and Arabic, and replaces whatever else is unsafe to print.
+pub fn tidied(typed: Str) -> Text {
+  visible = unicode.split_where(typed, char => char is '\u{200e}' | '\u{200f}' | '\u{61c}').join("")
+
+  // A mark may have stood between two blanks, or between a letter and its accent.
+  printf.replace_control_chars(unicode.words(unicode.nfc(visible)).join(" "))
 }
