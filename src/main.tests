@@ -978,3 +978,15 @@ test "a kind or a name that's pasted with a direction mark is read without it" w
     expect run_command("", input: pasted) == CommandResult { exit_code: 0, stdout: pasted_2027 }
   })
 }
+
+test "a comment isn't taken for part of a parent's name or of a kind" with scenarios {
+  (end, line) = each(("Maria", 2), ("regular", 4))
+  file = "{otherwise_maria}[regular] Visit #2\nevery April 22\nall D\n"
+  with_tool(() => {
+    expect run_command("", input: file).stdout.contains("\n[regular] Visit #2 ")
+    expect run_command("", input: file.replace("{end}\n", "{end} # mother\n")) == CommandResult {
+      exit_code: 2,
+      stderr: "nights: standard input, line {line}: this line can't have a #, since a comment needs its own line\n",
+    }
+  })
+}
