@@ -71,3 +71,19 @@ test "a second otherwise is a mistake, even if it agrees" {
   expect mistake_in("otherwise M\n{valid}otherwise {each("M", "D")}")
     == "6: otherwise is given twice"
 }
+
+test "no line at the top is accepted with a # after its first word" {
+  lines = valid.lines() + ["otherwise M"]
+  for at, line in lines {
+    (keyword, _) = line.cut(' ')
+    for column in keyword.size + 1..=line.size {
+      for comment in ["#", " # note"] {
+        var typed: List<Text> = lines.map(other => copy other)
+        typed[at].insert(column, comment)
+        found = mistake_in(typed.join("\n"))
+        expect found.starts_with("{at + 1}: ")
+        expect found.ends_with("a comment needs its own line") == (keyword is "parent" | "priority")
+      }
+    }
+  }
+}
