@@ -72,7 +72,7 @@ Sun Mon Tue Wed Thu Fri Sat
 28  29  30
 ```
 
-**The top** gives the year, each parent's initial and name, and the kinds of grid from the highest priority to the lowest. The kinds are your own words, and `=` makes two equal, as in `birthday = holiday > regular`. A line that begins with `#` is a comment. To leave a grid out, put `#` before its title and each of its lines. The top may also say who has the children [at all other times](#at-all-other-times).
+**The top** gives the year, each parent's initial and name, and the kinds of grid from the highest priority to the lowest. The kinds are your own words, and `=` makes two equal, as in `birthday = holiday > regular`. A line that begins with `#` is a comment. A comment needs its own line, so a `#` in a `parent` or `priority` line is a mistake, though a title such as `Visit #2` may have one. To leave a grid out, put `#` before its title and each of its lines. The top may also say who has the children [at all other times](#at-all-other-times).
 
 The invisible direction marks that come with pasted Hebrew and Arabic (U+200E, U+200F and U+061C) are dropped from kinds, parents' names and grids' names, before they're compared or printed.
 

@@ -161,11 +161,19 @@ pub fn parse_year(text: Str) -> Year? {
   Year.of(try text.parse_digits(10))
 }
 
+// A comment would pass for part of a name or a kind.
+fn check_no_comment(line: Line) {
+  if line.text.has('#') {
+    fail line.mistake("this line can't have a #, since a comment needs its own line")
+  }
+}
+
 fn read_person(line: Line, earlier: [Person]) -> Person {
   claim if succeeds {
     every other in earlier { other.initial != result.initial }
   }
 
+  check_no_comment(line)
   if earlier.size == 2 { fail line.mistake("a schedule has only two parents") }
 
   rest = line.rest()
@@ -195,6 +203,7 @@ fn not_a_parent(line: Line) -> Mistake {
 fn read_ranks(line: Line) -> Map<Text, Rank> {
   claim if succeeds { states_ranks(tidied(line.rest()), result) }
 
+  check_no_comment(line)
   var ranks = Map<Text, Rank>()
   order = tidied(line.rest())
   places = order.split('>').list()
