@@ -990,3 +990,13 @@ test "a comment isn't taken for part of a parent's name or of a kind" with scena
     }
   })
 }
+
+test "an otherwise line below a grid is told where it belongs" with scenarios {
+  christmas = "[holiday] Christmas\nevery December 24\nall D D\n\notherwise M\n"
+  with_tool(() => {
+    expect run_command("", input: always_maria + christmas) == CommandResult {
+      exit_code: 2,
+      stderr: "nights: standard input, line 15: an otherwise line belongs before the first title\n",
+    }
+  })
+}
