@@ -302,7 +302,25 @@ test "otherwise is a mistake below the first title" {
     "[holiday] Easter\nevery Easter\nall M\n",
     "[holiday] Easter\nevery Easter\nall M\n\n",
   )
-  expect mistake_in("{above}otherwise M").starts_with("{5 + above.count("\n")}: ")
+  expect mistake_in("{above}otherwise M")
+    == "{5 + above.count("\n")}: an otherwise line belongs before the first title"
+}
+
+test "anywhere after the first title, otherwise is told where it belongs" (
+  priority: Priority,
+  drafts: Drafts,
+  how: Untidiness,
+) {
+  (text, line_numbers) = write_schedule(Almanac(2027), priority, drafts.first_items(3))
+  first_title = (line_numbers.first() else return) - 1
+  for at in first_title..=text.lines().size {
+    var lines: List<Text> = text.lines().map(line => copy line)
+    lines.insert(at, untidy("otherwise M", how))
+    expect Schedule.read(lines.join("\n")) fails Mistake {
+      line: at + 1,
+      message: "an otherwise line belongs before the first title",
+    }
+  }
 }
 
 // A word processor turns a hyphen into one of the others.
