@@ -100,7 +100,7 @@ Each night that no grid marks then goes to that parent, in any year. It's theirs
 
 A handover into such a night gives `At all other times` in place of a grid's name. The last table ends with a row of that name, which has the line's number and, under Marked, how many of the year's nights it gave. If it gave none, the row still shows, with no remark or warning.
 
-The word may be in any case, but the initial must match as a cell's does. A missing or unknown initial, more text after it, or a second `otherwise` line is a mistake.
+The word may be in any case, but the initial must match as a cell's does. A missing or unknown initial, more text after it, a second `otherwise` line, or one after the first title is a mistake.
 
 ## Holidays that come back every year
 

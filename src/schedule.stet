@@ -129,6 +129,10 @@ fn read_section(title_line: Line, body: [Line], preamble: Preamble) -> Entry {
   }
 
   title = read_title(title_line, preamble)
+  if body.first_where(line => line.keyword() == "otherwise") is some(stray) {
+    fail stray.mistake("an otherwise line belongs before the first title")
+  }
+
   at = next_where(body, 0, line => not line.is_blank())
   if at == body.size { fail title_line.mistake("this title has no grid under it") }
   if not begins_grid(body[at]) { fail not_a_grid(body[at]) }
