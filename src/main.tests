@@ -1000,3 +1000,11 @@ test "an otherwise line below a grid is told where it belongs" with scenarios {
     }
   })
 }
+
+test "parents who are called 1 and 2 in Arabic digits stay over their own totals" with scenarios {
+  numbered = always_david.replace("Maria", "١").replace("David", "٢")
+  with_tool(() => {
+    expect run_command(each("", "--through 2027"), input: numbered).stdout
+      .contains("\nOvernights     \u{200e}١\u{200e}       \u{200e}٢\u{200e}  Unresolved")
+  })
+}
