@@ -3,6 +3,7 @@
 ## Open questions about the spec
 - Is a night on which grids of equal priority conflict one that they "leave open" for `otherwise`? It's taken not to be, so it stays unresolved. Giving it away would silently favor one parent, and take a night that a grid gives to the other.
 - Does a schedule with `otherwise` and no grid still need its `priority` line? It's taken to, like any other schedule.
+- Should a name whose only right-to-left text is digits or punctuation get left-to-right marks? Only letters were asked for, so it gets none, except where two parents' names such as `١` and `٢` could change places over their totals (rule 12). A grid that's named `Eid؟` can still reverse its numbers in the last table.
 
 ## Rules that must always hold
 1. Every night of the year is with exactly one parent or is listed as unresolved, and the counts add up to the days in the year.
@@ -46,6 +47,6 @@
 - `--through` may name the counted year itself. Its range is checked after the schedule is read, so a mistake in the schedule is reported first.
 - Only LF and CR LF end a line. Text after another kind of break, such as a lone CR or a word processor's soft break, is an error, even in a comment. A line may begin with a page break.
 - A zero-width space, or a byte-order mark that doesn't open the file, isn't a blank. It's refused in a row, before a title or on an otherwise empty line.
-- Only a letter makes a name right-to-left. One with just Arabic digits or punctuation gets no left-to-right marks, and neither does a name in a message about a mistake.
+- A message about a mistake has no left-to-right marks.
 - Control characters and direction overrides in a name or a kind are replaced by U+FFFD, before it's compared or printed.
 - A name or a kind that has nothing but direction marks is missing, and two that differ only by them are the same. A direction mark beside an initial or a keyword is a mistake, so a printed calendar with right-to-left initials can't be pasted back as a grid.

@@ -17,7 +17,7 @@ After the report, each grid that marks no night of the counted year gets a warni
 
     nights: warning: [holiday] Easter (line 29) marks no night of 2028
 
-In a report or a warning, each initial, parent's name, kind and grid's name that has a right-to-left letter is printed between two left-to-right marks (U+200E). They're invisible and take up no column, and they keep each total under its parent and each date under its weekday in a word processor or a browser.
+In a report or a warning, each initial, parent's name, kind and grid's name that has a right-to-left letter is printed between two left-to-right marks (U+200E). They're invisible and take up no column, and they keep each total under its parent and each date under its weekday in a word processor or a browser. Above the overnights, the parents' names also get them if Arabic digits or punctuation could make them change places.
 
 ## Several years
 

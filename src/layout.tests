@@ -6,6 +6,22 @@ test isolated {
   "Visit ٢"      => "Visit ٢"
 }
 
+// A bar stands for each mark.
+fn heading_of(left: Str, right: Str) -> Text {
+  pair = isolated_pair(left, right)
+  "{pair.0}  {pair.1}".replace("\u{200e}", "|")
+}
+
+test heading_of {
+  "1", "2"             => "1  2"
+  "١", "٢"             => "|١|  |٢|"
+  "Maria؟", "2nd"      => "|Maria؟|  |2nd|"
+  "Maria ١", "David ٢" => "Maria ١  David ٢"
+  "١ Maria", "٢ David" => "١ Maria  ٢ David"
+  "سارة ١", "٢"        => "|سارة ١|  ٢"
+  "١", "٢ داود"        => "١  |٢ داود|"
+}
+
 // Some of these have more characters than columns, and one has fewer.
 const samples = ["7", "Two words", "Q\u{301}", "王王", "\u{1f468}\u{200d}\u{1f467}", "שרה", "سَارَة"]
 

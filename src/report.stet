@@ -1,7 +1,7 @@
 // Writes out a year for people to read.
 import time { Date }
 import ./grids { Grid, Parent }
-import ./layout { format_table, isolated }
+import ./layout { format_table, isolated, isolated_pair }
 import ./nights { top_grids }
 import ./preamble { Preamble }
 import ./schedule { Entry, Schedule }
@@ -71,7 +71,7 @@ fn Report.overnights(self) -> Text {
 }
 
 pub fn overnights_table(preamble: Preamble, take rows: List<List<Text>>) -> Text {
-  (first, second) = (isolated(preamble.first.name), isolated(preamble.second.name))
+  (first, second) = isolated_pair(preamble.first.name, preamble.second.name)
   rows.insert(0, ["Overnights", first, second, "Unresolved", "Nights"])
   format_table(rows, [:left, :right, :right, :right, :right])
 }
