@@ -1,8 +1,6 @@
 # Notes
 
 ## Open questions about the spec
-- Is a night on which grids of equal priority conflict one that they "leave open" for `otherwise`? It's taken not to be, so it stays unresolved. Giving it away would silently favor one parent, and take a night that a grid gives to the other.
-- Does a schedule with `otherwise` and no grid still need its `priority` line? It's taken to, like any other schedule.
 - Should a name whose only right-to-left text is digits or punctuation get left-to-right marks? Only letters were asked for, so it gets none, except where two parents' names such as `١` and `٢` could change places over their totals (rule 12). A grid that's named `Eid؟` can still reverse its numbers in the last table.
 
 ## Rules that must always hold
