@@ -153,13 +153,14 @@ The program reads a schedule, dates its cells, counts the nights and writes the 
 - A heading is accepted only if it names the seven weekdays in order.
 - In a row that's lined up with spaces, each word goes to the one weekday that it's under. The row is refused if it has a tab, or a word doesn't have one weekday to itself.
 - In a row that's divided by bars or tabs, each field goes to the weekday in the same place. Neither kind of row loses a word or a field.
-- In a drawn grid, each row is the next week, and each cell has the number and the parent that its text gives.
+- In a drawn grid, each row is the next week, and each cell has the number and the parent that its text gives. A cell with a dash is never accepted.
 - The dates after `starting`, `from` and `through` are read as a pattern's first cell, first night and last night.
 
 Only tested:
 - That correct text is accepted, and how a mistake is worded.
 - That nothing is lost in reading the file and splitting it into lines, titles, grids, words and fields, and that each grid goes on to be dated as it was read.
-- Pairing each initial with its parent's name, splitting a title into its kind and name, and ignoring case in a kind.
+- Pairing each initial with its parent's name, splitting a title into its kind and name, ignoring case in a kind, and dropping direction marks from kinds and names.
+- Refusing `24 D` in a row that's lined up with spaces, a `#` in a `parent` or `priority` line, a dash in an `every` grid, and `otherwise` after the first title.
 - Measuring the columns that a word takes up.
 - Reading a year, whether in the file or on the command line, a month's name and a number of weeks.
 - Reading an `every` line and its rows, and turning `each month` into its days.
@@ -194,6 +195,6 @@ Only tested:
 - Working out the monthly rows, the shares, the Total and Average under `--through`, the count of settled handovers, the last table and the warnings.
 - That a schedule without `otherwise` gets the same report as before that line existed.
 
-The tests compare every line of the report, and every warning, with an independent model. They use generated schedules for the years 2 to 9998, with any order of priority and all three forms of grid, with and without `otherwise`. Some whole reports are also saved and compared. What `--through` prints is compared with the years' own reports, added up.
+The tests compare every line of the report, and every warning, with an independent model. They use generated schedules for the years 2 to 9998, with any order of priority and all three forms of grid, with and without `otherwise`. Some whole reports are also saved and compared. What `--through` prints is compared with the years' own reports, added up, and so are the years that its warnings call missing.
 
 Generated schedules are also respelled in ten other alphabets, to test that every column stays in place and just the right-to-left words get their marks. How a screen then lays them out is neither proved nor tested.
