@@ -153,14 +153,14 @@ The program reads a schedule, dates its cells, counts the nights and writes the 
 - A heading is accepted only if it names the seven weekdays in order.
 - In a row that's lined up with spaces, each word goes to the one weekday that it's under. The row is refused if it has a tab, or a word doesn't have one weekday to itself.
 - In a row that's divided by bars or tabs, each field goes to the weekday in the same place. Neither kind of row loses a word or a field.
-- In a drawn grid, each row is the next week, and each cell has the number and the parent that its text gives. A cell with a dash is never accepted.
+- In a drawn grid, each row is the next week, and each cell has the number and the parent that its text gives. One without an initial has at most a day number and a dot.
 - The dates after `starting`, `from` and `through` are read as a pattern's first cell, first night and last night.
 
 Only tested:
 - That correct text is accepted, and how a mistake is worded.
 - That nothing is lost in reading the file and splitting it into lines, titles, grids, words and fields, and that each grid goes on to be dated as it was read.
 - Pairing each initial with its parent's name, splitting a title into its kind and name, ignoring case in a kind, and dropping direction marks from kinds and names.
-- Refusing `24 D` in a row that's lined up with spaces, a `#` in a `parent` or `priority` line, a dash in an `every` grid, and `otherwise` after the first title.
+- Refusing `24 D` in a row that's lined up with spaces, a `#` in a `parent` or `priority` line, a dash anywhere in a row, and `otherwise` after the first title.
 - Measuring the columns that a word takes up.
 - Reading a year, whether in the file or on the command line, a month's name and a number of weeks.
 - Reading an `every` line and its rows, and turning `each month` into its days.
