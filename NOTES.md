@@ -1,8 +1,5 @@
 # Notes
 
-## Open questions about the spec
-- Should a name whose only right-to-left text is digits or punctuation get left-to-right marks? Only letters were asked for, so it gets none, except where two parents' names such as `١` and `٢` could change places over their totals (rule 12). A grid that's named `Eid؟` can still reverse its numbers in the last table.
-
 ## Rules that must always hold
 1. Every night of the year is with exactly one parent or is listed as unresolved, and the counts add up to the days in the year.
 2. A night goes to the parent whom the grid of highest priority names, wherever that grid is in the file.
@@ -15,7 +12,7 @@
 9. Each year's row under `--through` equals the Total in that year's own report.
 10. `otherwise` gives its parent every night that no grid marks, in any year, and never takes a night that the grids give to the other parent.
 11. A schedule without an `otherwise` line gets exactly the report that its grids alone give, with no trace of `At all other times`.
-12. In any script, each total shows under its own parent, and each date under its own weekday.
+12. In any script, each total of overnights shows under its own parent, and each date under its own weekday.
 13. Under `--through`, no year in which a drawn schedule or holiday marks nothing goes unmentioned.
 
 ## Other rules
@@ -30,7 +27,8 @@
 - Under `--through`, grids whose names differ in case aren't taken together. The first grid that a warning names may be an `every` grid, or one that has a warning of its own.
 - Warnings come before the line that counts the unresolved nights, and there are none if the report couldn't be written.
 - January 1 is a handover if its night differs from December 31 before it, unless no grid marks that earlier night and there's no `otherwise` line to give it a parent.
-- An initial is one letter, and cells and `otherwise` must match its case. The parents' initials and names must differ by more than case. Keywords, kinds, months and weekdays are in any case.
+- An initial is a letter that Unicode's composed form (NFC) writes as one character, and cells and `otherwise` must match its case.
+- The parents' initials and names must differ by more than case. Keywords, kinds, months and weekdays are in any case. Neither rule pairs the Turkish İ with i, or ı with I.
 - A grid's night counts as overridden when a higher grid marks it, even for the same parent.
 - The row `At all other times` counts only the nights that `otherwise` gave, and not those that a grid gives to the same parent.
 - Shares are of the whole year, or of all the years under `--through`, unresolved nights included. Each is rounded to a tenth by itself, so they may not add up to exactly 100%.
@@ -45,6 +43,7 @@
 - `--through` may name the counted year itself. Its range is checked after the schedule is read, so a mistake in the schedule is reported first.
 - Only LF and CR LF end a line. Text after another kind of break, such as a lone CR or a word processor's soft break, is an error, even in a comment. A line may begin with a page break.
 - A zero-width space, or a byte-order mark that doesn't open the file, isn't a blank. It's refused in a row, before a title or on an otherwise empty line.
+- A name whose only right-to-left text is digits or punctuation gets no left-to-right marks, unless two parents' names such as `١` and `٢` could change places over their totals.
 - A message about a mistake has no left-to-right marks.
 - Control characters and direction overrides in a name or a kind are replaced by U+FFFD, before it's compared or printed.
 - A name or a kind that has nothing but direction marks is missing, and two that differ only by them are the same. A direction mark beside an initial or a keyword is a mistake, so a printed calendar with right-to-left initials can't be pasted back as a grid.
