@@ -2,20 +2,9 @@
 import server/scenarios { CommandResult, run_command, start_command }
 import ./alphabets { Spelling }
 import ./drafts { Almanac, Drafts, Mark, ModelYear, Priority, write_schedule }
-
-const family: Str = embed "../examples/family.txt"
-
-// It claims a night of Maria's Easter, at the same priority.
-const birthday = """
-  [holiday] David's birthday
-  month March 2027
-  Sun Mon Tue Wed Thu Fri Sat
-       .
-  .
-  .
-  .
-  28D 29D
-  """
+import ./samples {
+  always_maria, birthday, family, holidays, otherwise_david, otherwise_maria, top, weekends,
+}
 
 fn with_tool(scene: fn()) {
   scenarios.run(main, autostart: false, files: [("family.txt", family)], scene)
@@ -158,21 +147,6 @@ test "a grid that has lost its title isn't counted under the one above" with sce
       }
   })
 }
-
-// The lines that follow these are numbered from 11.
-const always_maria = """
-  year 2027
-  parent M Maria
-  parent D David
-  priority holiday > break > regular
-
-  [regular] Home
-  repeat 1 weeks starting 2026-12-28
-  Mon Tue Wed Thu Fri Sat Sun
-  M   M   M   M   M   M   M
-
-
-  """
 
 test "a break that crosses months gives its title twice" with scenarios {
   march = """
@@ -506,8 +480,6 @@ test "--through goes from the counted year to 30 years after it" with scenarios 
   })
 }
 
-// It has a week of M's, where the example has `otherwise M`.
-const holidays: Str = embed "golden/holidays-schedule.txt"
 const holidays_2027: Str = embed "golden/holidays-2027.txt"
 const holidays_2028: Str = embed "golden/holidays-2028.txt"
 const seasons_2027: Str = embed "golden/seasons-2027.txt"
@@ -557,11 +529,7 @@ test "--through averages the years, and rounds halves up" with scenarios {
 }
 
 test "a schedule can be made of every grids alone" with scenarios {
-  seasons = """
-    year 2027
-    parent M Maria
-    parent D David
-    priority holiday > break > weekend > regular
+  seasons = top + """
 
     [regular] Spring
     every January 1 through April 30
@@ -588,28 +556,6 @@ test "a schedule can be made of every grids alone" with scenarios {
     expect run_command("", input: seasons) == CommandResult { exit_code: 0, stdout: seasons_2027 }
   })
 }
-
-const weekends = """
-  year 2027
-  parent M Maria
-  parent D David
-  priority holiday > regular
-  otherwise M
-
-  [regular] Second and fourth weekends
-  every 2nd, 4th Friday of each month
-  all D D
-
-  [holiday] Thanksgiving
-  every Wednesday before 4th Thursday of November
-  odd  M M M M
-  even D D D D
-
-  [holiday] Christmas
-  every December 24
-  odd  D . D
-  even M D
-  """
 
 const weekends_2027: Str = embed "golden/weekends-2027.txt"
 const summer_2027: Str = embed "golden/summer-2027.txt"
@@ -644,12 +590,7 @@ test "otherwise counts under --through" with scenarios {
 }
 
 test "otherwise isn't credited with a night that a grid gives to the same parent" with scenarios {
-  summer = """
-    year 2027
-    Otherwise D
-    parent M Maria
-    parent D David
-    priority holiday > regular
+  summer = top.replace("2027\n", "2027\nOtherwise D\n") + """
 
     [regular] Summer with Maria
     repeat 2 weeks starting 2027-06-07 through 2027-08-15
@@ -663,13 +604,7 @@ test "otherwise isn't credited with a night that a grid gives to the same parent
 }
 
 test "an otherwise that gives no night has its row, with no remark or warning" with scenarios {
-  weeks = """
-    year 2027
-    parent M Maria
-    parent D David
-    priority holiday > regular
-    otherwise M
-
+  weeks = otherwise_maria + """
     [regular] Alternating weeks
     repeat 2 weeks starting 2026-12-28
     Mon Tue Wed Thu Fri Sat Sun
@@ -680,14 +615,6 @@ test "an otherwise that gives no night has its row, with no remark or warning" w
     expect run_command("", input: weeks) == CommandResult { exit_code: 0, stdout: weeks_2027 }
   })
 }
-
-const always_david = """
-  year 2027
-  parent M Maria
-  parent D David
-  priority holiday > regular
-  otherwise D
-  """
 
 test "a schedule may have otherwise and no grid" with scenarios {
   expected = """
@@ -704,10 +631,10 @@ test "a schedule may have otherwise and no grid" with scenarios {
 
     """
   with_tool(() => {
-    expect run_command("--through 2028", input: always_david)
+    expect run_command("--through 2028", input: otherwise_david)
       == CommandResult { exit_code: 0, stdout: expected }
 
-    result = run_command("", input: always_david)
+    result = run_command("", input: otherwise_david)
     expect result.exit_code == 0 and result.stderr == ""
     expect result.stdout.ends_with("""
       Handovers: 0
@@ -742,13 +669,13 @@ test "otherwise settles no conflict, and hands over on January 1" with scenarios
     all D
     """
   with_tool(() => {
-    result = run_command("", input: "{always_david}\n{new_year}")
+    result = run_command("", input: otherwise_david + new_year)
     expect result.exit_code == 1 and result.stderr == "nights: 1 night is unresolved\n"
     expect result.stdout.ends_with("""
       Unresolved nights: 1
       Sat 2027-01-02  grids of equal priority conflict
-        New Year (line 7) says Maria
-        Ski trip (line 11) says David
+        New Year (line 8) says Maria
+        Ski trip (line 12) says David
 
       Handovers: 1, and 2 not yet settled
       Fri 2027-01-01  David to Maria         New Year
@@ -756,8 +683,8 @@ test "otherwise settles no conflict, and hands over on January 1" with scenarios
       Sun 2027-01-03  (unresolved) to David  At all other times
 
       Grids by priority   Line  Marked  Overridden
-      [holiday] New Year     7       2           0
-      [holiday] Ski trip    11       1           0
+      [holiday] New Year     8       2           0
+      [holiday] Ski trip    12       1           0
       At all other times     5     363           0
 
       """)
@@ -831,17 +758,6 @@ test "in any alphabet, all that's printed keeps its column, and right-to-left wo
   })
 }
 
-// The lines that follow these are numbered from 7.
-const otherwise_maria = """
-  year 2027
-  parent M Maria
-  parent D David
-  priority holiday > break > regular
-  otherwise M
-
-
-  """
-
 test "--through says in which years a pattern has run out" with scenarios {
   weeks = """
     [regular] Alternating weeks
@@ -913,9 +829,9 @@ test "--through takes a break's grids together, and lets an every grid skip year
     Unresolved nights: 0
 
     """
-  top = otherwise_maria.replace("Maria", "سارة").replace("David", "داود")
+  arabic = otherwise_maria.replace("Maria", "سارة").replace("David", "داود")
   with_tool(() => {
-    expect run_command("--through 2030", input: top + grids) == CommandResult {
+    expect run_command("--through 2030", input: arabic + grids) == CommandResult {
       exit_code: 0,
       stdout: expected,
       stderr: "nights: warning: [break] Spring break (line 8) marks no night of 2028, 2030\n",
@@ -959,13 +875,7 @@ test "an initial that's one blank after its number isn't given to the next day" 
 const pasted_2027: Str = embed "golden/pasted-2027.txt"
 
 test "a kind or a name that's pasted with a direction mark is read without it" with scenarios {
-  pasted = """
-    year 2027
-    parent M Maria
-    parent D David
-    priority חג\u{200f}
-    otherwise M
-
+  pasted = otherwise_maria.replace("regular", "חג\u{200f}") + """
     [חג\u{200f}] Passover
     every April 22
     all D
@@ -1002,7 +912,7 @@ test "an otherwise line below a grid is told where it belongs" with scenarios {
 }
 
 test "parents who are called 1 and 2 in Arabic digits stay over their own totals" with scenarios {
-  numbered = always_david.replace("Maria", "١").replace("David", "٢")
+  numbered = otherwise_david.replace("Maria", "١").replace("David", "٢")
   with_tool(() => {
     expect run_command(each("", "--through 2027"), input: numbered).stdout
       .contains("\nOvernights     \u{200e}١\u{200e}       \u{200e}٢\u{200e}  Unresolved")
