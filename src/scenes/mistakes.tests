@@ -147,6 +147,15 @@ test "a grid that has lost its title isn't counted under the one above" with sce
   })
 }
 
+test "a day number under the wrong weekday is told which date its cell has" with scenarios {
+  with_tool(() => {
+    expect run_command("", input: thanksgiving_with(" 21  22  23 25D 26D")) == CommandResult {
+      exit_code: 2,
+      stderr: "nights: standard input, line 13: day 25 is in the wrong place: that cell, under Wednesday, is 2027-11-24\n",
+    }
+  })
+}
+
 test "a dated mark that's past a pattern's last night isn't ignored" with scenarios {
   with_tool(() => {
     christmas = """
@@ -169,6 +178,26 @@ test "dashes between two marks aren't taken for empty cells" with scenarios {
         exit_code: 2,
         stderr: "nights: standard input, line 13: a dash can't be told from a range, so use a dot or mark each night\n",
       }
+  })
+}
+
+test "a Markdown table's rule isn't counted as a week" with scenarios {
+  may = otherwise_maria + """
+    [holiday] Mother's Day
+    month May 2027
+    |Sun|Mon|Tue|Wed|Thu|Fri|Sat|
+    |---|---|---|---|---|---|---|
+    | | | | | | | |
+    | | | | | |D|D|
+    | | | | | | | |
+    | | | | | | | |
+    | | | | | | | |
+    """
+  with_tool(() => {
+    expect run_command("", input: may) == CommandResult {
+      exit_code: 2,
+      stderr: "nights: standard input, line 10: a dash can't be told from a range, so use a dot or mark each night\n",
+    }
   })
 }
 

@@ -42,6 +42,27 @@ test "parents who are called 1 and 2 in Arabic digits stay over their own totals
   })
 }
 
+test "the marks around those digits take up no column" with scenarios {
+  numbered = otherwise_maria.replace("Maria", "١").replace("David", "٢")
+  july = "[holiday] Independence Day\nevery July 4\nall D D\n"
+  expected = """
+    Overnights for 2027 through 2027
+
+    Overnights      \u{200e}١\u{200e}     \u{200e}٢\u{200e}  Unresolved  Nights
+    2027          363     2           0     365
+    Total         363     2           0     365
+    Average     363.0   2.0         0.0   365.0
+    Share       99.5%  0.5%        0.0%
+
+    Unresolved nights: 0
+
+    """
+  with_tool(() => {
+    expect run_command("--through 2027", input: numbered + july)
+      == CommandResult { exit_code: 0, stdout: expected }
+  })
+}
+
 test "in any alphabet, all that's printed keeps its column, and right-to-left words are marked off" (
   spelling: Spelling,
   priority: Priority,

@@ -1,7 +1,11 @@
-// The parts of one year's report, on schedules that have drawn grids.
-import server/scenarios { run_command }
+// The parts of one year's report, and the drawn grids that go into it.
+import server/scenarios { CommandResult, run_command }
 import ../main { with_tool }
-import ../samples { always_maria, birthday, family }
+import ../samples { always_maria, birthday, family, otherwise_maria, top }
+
+const divided_2027: Str = embed "../golden/divided-2027.txt"
+const gaps_2027: Str = embed "../golden/gaps-2027.txt"
+const settled_2027: Str = embed "../golden/settled-2027.txt"
 
 test "printed weeks follow the first grid that has a heading, or else begin on Sunday"
     with scenarios {
@@ -23,6 +27,46 @@ test "a conflict is listed with both of its sides, and exits with 1" with scenar
         Easter (line 29) says Maria
         David's birthday (line 46) says David
       """)
+  })
+}
+
+test "a higher grid settles one night of a conflict, and the other stays listed" with scenarios {
+  july = otherwise_maria.replace("holiday", "court > birthday = holiday") + """
+    [holiday] Independence Day
+    every July 4
+    all D D D
+
+    [birthday] Maria's birthday
+    every July 5
+    all M M
+
+    [court] Order of June 2027
+    every July 6 since 2027 until 2027
+    all D
+    """
+  with_tool(() => {
+    expect run_command("", input: july) == CommandResult {
+      exit_code: 1,
+      stdout: settled_2027,
+      stderr: "nights: 1 night is unresolved\n",
+    }
+  })
+}
+
+test "the nights before and after a pattern are listed as unresolved" with scenarios {
+  home = top + """
+
+    [regular] Home
+    repeat 1 week starting 2027-01-04 through 2027-12-30
+    Mon Tue Wed Thu Fri Sat Sun
+    M   M   M   M   M   M   M
+    """
+  with_tool(() => {
+    expect run_command("", input: home) == CommandResult {
+      exit_code: 1,
+      stdout: gaps_2027,
+      stderr: "nights: 4 nights are unresolved\n",
+    }
   })
 }
 
@@ -113,5 +157,24 @@ test "a dated mark that's cut off in its first cycle counts in the next" with sc
       Mon 2027-07-12  Maria to David  Summer Mondays
       Tue 2027-07-13  David to Maria  Home
       """)
+  })
+}
+
+test "a file from Windows can have rows that are divided by bars or tabs" with scenarios {
+  divided = otherwise_maria + """
+    [holiday] Thanksgiving
+    repeat 1 week starting 2027-11-21 through 2027-11-27
+    | Sun | Mon | Tue | Wed | Thu | Fri | Sat |
+    | 21 | 22 | 23 | 24 D | 25D | 26 M | 27 |
+
+    [regular] Autumn Fridays
+    repeat 1 week starting 2027-11-01 through 2027-12-05
+    Mon\tTue\tWed\tThu\tFri\tSat\tSun
+    \t\t\t\tD\tD\t
+
+    """
+  with_tool(() => {
+    expect run_command("", input: "\u{feff}" + divided.replace("\n", "\r\n"))
+      == CommandResult { exit_code: 0, stdout: divided_2027 }
   })
 }

@@ -1,7 +1,7 @@
 // The years that --through counts, and what it prints for them. Its warnings are in warnings.tests.
 import server/scenarios { CommandResult, run_command }
 import ../main { with_tool }
-import ../samples { always_maria, holidays, weekends }
+import ../samples { always_maria, holidays, otherwise_maria, weekends }
 
 test "--through goes from the counted year to 30 years after it" with scenarios {
   with_tool(() => {
@@ -18,6 +18,35 @@ test "--through goes from the counted year to 30 years after it" with scenarios 
         stderr: "nights: --through needs a year from {first} to 30 years after it\n",
       }
     }
+  })
+}
+
+test "--through can end in 9999, and counts a stay of the year after it" with scenarios {
+  grids = """
+    [holiday] New Year's Eve
+    every December 31
+    odd D D
+
+    [regular] Year's end
+    every Thursday before January 1
+    even D
+    """
+  expected = """
+    Overnights for 9998 through 9999
+
+    Overnights  Maria  David  Unresolved  Nights
+    9998          364      1           0     365
+    9999          363      2           0     365
+    Total         727      3           0     730
+    Average     363.5    1.5         0.0   365.0
+    Share       99.6%   0.4%        0.0%
+
+    Unresolved nights: 0
+
+    """
+  with_tool(() => {
+    expect run_command("--year 9998 --through 9999", input: otherwise_maria + grids)
+      == CommandResult { exit_code: 0, stdout: expected }
   })
 }
 

@@ -138,3 +138,42 @@ test "--through takes a break's grids together, and lets an every grid skip year
     }
   })
 }
+
+test "--through takes an every grid and a drawn one together, if they share a title"
+    with scenarios {
+  grids = """
+    [break] Camp
+    every July 10 until 2028
+    even D D
+
+    [holiday] Reunion
+    every July 10
+    all M
+
+    [break] Camp
+    repeat 1 week starting 2027-07-05 through 2027-07-11
+    Mon Tue Wed Thu Fri Sat Sun
+    .   .   .   .   .   10D .
+    """
+  expected = """
+    Overnights for 2027 through 2029
+
+    Overnights  Maria  David  Unresolved  Nights
+    2027          365      0           0     365
+    2028          365      1           0     366
+    2029          365      0           0     365
+    Total        1095      1           0    1096
+    Average     365.0    0.3         0.0   365.3
+    Share       99.9%   0.1%        0.0%
+
+    Unresolved nights: 0
+
+    """
+  with_tool(() => {
+    expect run_command("--through 2029", input: otherwise_maria + grids) == CommandResult {
+      exit_code: 0,
+      stdout: expected,
+      stderr: "nights: warning: [break] Camp (line 8) marks no night of 2029\n",
+    }
+  })
+}
