@@ -1,15 +1,7 @@
 import ./grids { Grid }
+import ./helpers { parents }
 import ./schedule { Schedule }
 import ./tally { Year, nights_of }
-
-fn parents(initial: Str) -> Preamble {
-  Preamble {
-    year: 2027,
-    first: Person { initial, name: "Maria" },
-    second: Person { initial: "D", name: "David" },
-    ranks: Map(),
-  }
-}
 
 // Maria, David and nobody take turns, from the first night of the year.
 fn turns(year: Year) -> List<Night> {
@@ -23,7 +15,7 @@ fn turns(year: Year) -> List<Night> {
 }
 
 test "months are drawn in pairs, with each night under its weekday" {
-  expect draw(turns(2027), parents("M"), 7).starts_with("""
+  expect draw(turns(2027), parents(), 7).starts_with("""
     M = Maria, D = David, ? = unresolved
 
     January 2027                          February 2027

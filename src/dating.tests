@@ -1,4 +1,4 @@
-import ./preamble { Person }
+import ./helpers { parents }
 
 const november = YearMonth { year: 2027, month: 11 }  // It begins on a Monday.
 
@@ -13,15 +13,6 @@ fn drawing_with(first_column: Weekday, rows: Int, position: Int, number: Int?) -
   })
 
   Drawing { line: 1, first_column, cells }
-}
-
-fn parents() -> Preamble {
-  Preamble {
-    year: 2027,
-    first: Person { initial: "M", name: "Maria" },
-    second: Person { initial: "D", name: "David" },
-    ranks: Map(),
-  }
 }
 
 fn two_weeks_from(day: time.Day) -> Rotation {

@@ -1,9 +1,6 @@
-const valid = "year 2027\nparent M Maria\nparent D David\npriority a > b\n"
+import ./helpers { mistake_in }
 
-fn mistake_in(text: Str) -> Text {
-  _ = Preamble.read(source.lines_of(text)) catch e { return "{e.line else 0}: {e.message}" }
-  "no mistake"
-}
+const valid = "year 2027\nparent M Maria\nparent D David\npriority a > b\n"
 
 test "the lines can come in any order, among comments and blank lines" {
   text = """

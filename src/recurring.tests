@@ -1,14 +1,16 @@
 import ./drafts { Mark, ModelDay, ModelYear }
+import ./helpers { mistake_in }
 import ./orders { Day, Offset, Order }
+import ./samples { top }
 import ./schedule { Schedule }
 import ./tally { Year, nights_of }
 
-// The `every` line is line 6.
-const top = "year 2027\nparent M Maria\nparent D David\npriority holiday\n[holiday] Visit\nevery "
+// The start of a schedule, as far as the first word of its `every` line, which is line 6.
+const opening = top + "[holiday] Visit\nevery "
 
 // The nights of the year that the grid marks, each as its month, day and initial.
 fn marked(grid: Str, year: Year) -> Text {
-  layer = Schedule.read(top + grid).entries[0].grid_for(year)
+  layer = Schedule.read(opening + grid).entries[0].grid_for(year)
   nights_of([layer], none, year)
     .filter_map(night => {
       initial = if (try night.outcome.parent()) == :first { "M" } else { "D" }
@@ -17,10 +19,7 @@ fn marked(grid: Str, year: Year) -> Text {
     .join(" ")
 }
 
-fn mistake_in(grid: Str) -> Text {
-  _ = Schedule.read(top + grid) catch e { return "{e.line else 0}: {e.message}" }
-  "no mistake"
-}
+fn mistake_in_every(grid: Str) -> Text { mistake_in(opening + grid) }
 
 test marked {
   "December 24\nall D M", 2027             => "12/24D 12/25M"
@@ -71,7 +70,7 @@ test "a stay's year is that of the day named, wherever it's moved to" {
   expect marked("Monday after December 31\n{rows}", 2027) == "1/4M 1/5M 1/6M"
 }
 
-test mistake_in {
+test mistake_in_every {
   "May 1 through June 31\nall D"               => "6: June never has a day 31"
   "1st Fri of each month through May 1\nall D" => `6: "each month" can't go on either side of "through"`
   "May 1 through 1st Fri of each month\nall D" => `6: "each month" can't go on either side of "through"`
@@ -95,15 +94,15 @@ test mistake_in {
 
 test "a cell is an initial or a dot, and nothing else" {
   cell = each("4D", "4", "d", "DD", "D,", "|", "\u{200b}")
-  expect mistake_in("July 4\nall M {cell}")
+  expect mistake_in_every("July 4\nall M {cell}")
     == "7: can't read \"{cell}\": a cell here is M, D or a dot, with no day number"
-  expect mistake_in("July 4\nall M - D")
+  expect mistake_in_every("July 4\nall M - D")
     == "7: a dash can't be told from a range, so use a dot or mark each night"
 }
 
 test "the rows are all, or one or both of odd and even" {
   labels = List.filled_by(each(1, 2, 3), _ => each("all", "odd", "even"))
-  found = mistake_in("July 4\n{labels.join(" D\n")} D")
+  found = mistake_in_every("July 4\n{labels.join(" D\n")} D")
   if labels.size == 1 or labels == ["odd", "even"] or labels == ["even", "odd"] {
     expect found == "no mistake"
   } else {
@@ -132,12 +131,12 @@ test "a day has a fixed form" {
     "Day before Easter",
     "Monday after Friday before Easter",
   )
-  expect mistake_in("{day}\nall D").starts_with("6: expected a day such as ")
+  expect mistake_in_every("{day}\nall D").starts_with("6: expected a day such as ")
 }
 
 test "a row may give a stay 180 nights, and no more" {
   expect marked("December 31\neven{" .".repeat(179)} D", 2027) == "6/28D"
-  expect mistake_in("December 31\nodd D\neven{" D".repeat(181)}")
+  expect mistake_in_every("December 31\nodd D\neven{" D".repeat(181)}")
     == "6: a stay may have 180 nights at most, but the one of 2028 would be longer"
 }
 
@@ -161,7 +160,7 @@ test "the last night may be named in the year before the stay's, or the year aft
 
 // The year of the stay that's refused for its length, if one is.
 fn overlong(grid: Str) -> Text {
-  mistake_in(grid)
+  mistake_in_every(grid)
     .trim_prefix("6: a stay may have 180 nights at most, but the one of ")
     .trim_suffix(" would be longer")
 }
@@ -204,8 +203,9 @@ test "since and until have a fixed form" {
     "since 2027 since 2028",
     "since 2027 through May 9",
   )
-  expect mistake_in("May 1 {limits}\nall D").starts_with(`6: the line may end with "since YEAR"`)
-  expect mistake_in("May 1 since 2028 until 2027\nall D")
+  expect mistake_in_every("May 1 {limits}\nall D")
+    .starts_with(`6: the line may end with "since YEAR"`)
+  expect mistake_in_every("May 1 since 2028 until 2027\nall D")
     == "6: until 2027 is earlier than since 2028"
 }
 
@@ -213,11 +213,11 @@ test "since and until have a fixed form" {
 fn check_order(order: Order, year: ModelYear) {
   grid = order.text(year).trim_prefix("every ")
   drawn = order.draw(year) else {
-    expect mistake_in(grid).contains("180 nights")
+    expect mistake_in_every(grid).contains("180 nights")
     return
   }
 
-  layer = Schedule.read(top + grid).entries[0].grid_for(year)
+  layer = Schedule.read(opening + grid).entries[0].grid_for(year)
   eve = time.Date { year: year - 1, month: 12, day: 31 }
   for date in eve.through(time.Date { year, month: 12, day: 31 }) {
     mark: Mark = match layer.mark_on(date.day_number()) {

@@ -1,10 +1,9 @@
 // Compares the reports on generated schedules with a plain model, which paints each grid's marks
 // onto a calendar of its own.
 import ./drafts {
-  Almanac, Column, Draft, Drafts, DrawnDraft, Level, Mark, ModelYear, Priority, month_names,
-  short_names, write_schedule,
+  Almanac, Column, Draft, Drafts, Level, Mark, ModelYear, Priority, month_names, short_names,
+  write_schedule,
 }
-import ./source { Mistake }
 
 // A grid's mark on one day. `grid` is its position in the file.
 data Stroke { grid: Int, level: Level, mark: Mark }
@@ -241,23 +240,4 @@ test "crowded schedules agree with the model, in leap years and others" {
     ],
     each(:blank, :david),
   )
-}
-
-test "any number that's one weekday off is a mistake on its row" (
-  year: ModelYear,
-  draft: DrawnDraft,
-  choice: u8,
-) {
-  almanac = Almanac(year)
-  top = Priority { levels: [0, 1, 2, 3] }.top()
-  position = Int(choice) % draft.placement(almanac).cell_count
-  _ = Schedule.read(
-    "{top}{draft.title()}\n{draft.text(almanac, position)}"
-  ) catch Mistake(mistake) {
-    expect mistake.line == 8 + position / 7
-    expect mistake.message.contains("under {short_names[(draft.column + position) % 7]}")
-    return
-  }
-
-  panic("the schedule was accepted")
 }

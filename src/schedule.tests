@@ -1,4 +1,7 @@
-import ./drafts { Almanac, Draft, Drafts, DrawnDraft, ModelYear, Priority, write_schedule }
+import ./drafts {
+  Almanac, Draft, Drafts, DrawnDraft, ModelYear, Priority, short_names, write_schedule,
+}
+import ./helpers { mistake_in }
 import ./source { Mistake }
 
 // The lines that follow these are numbered from 5.
@@ -6,13 +9,10 @@ const top = "year 2027\nparent M Maria\nparent É Élise\npriority holiday > reg
 const week = "Mo  Tu  We  Th  Fr  Sa  Su\n"
 const february = "[holiday] Ski trip\nmonth February 2027\n" + week  // It has exactly four rows.
 
-fn mistake_in(body: Str) -> Text {
-  _ = Schedule.read(top + body) catch e { return "{e.line else 0}: {e.message}" }
-  "no mistake"
-}
+fn mistake_in_body(body: Str) -> Text { mistake_in(top + body) }
 
 fn mistake_in_repeat(words: Str) -> Text {
-  mistake_in("[regular] Weeks\nrepeat {words}\n{week}M\n")
+  mistake_in_body("[regular] Weeks\nrepeat {words}\n{week}M\n")
 }
 
 // The nights from January 31 to February 15, as a grid marks them.
@@ -65,7 +65,7 @@ test marks_of_repeat {
   "FROM 2027-02-06 Through 2027-02-06" => "......É........."
 }
 
-test mistake_in {
+test mistake_in_body {
   "[summer] July"                              => `5: "summer" isn't in the priority line`
   "[holiday July"                              => `5: expected a kind and a name, as in "[holiday] Thanksgiving"`
   "[holiday]"                                  => `5: expected a kind and a name, as in "[holiday] Thanksgiving"`
@@ -94,7 +94,9 @@ test mistake_in_repeat {
 }
 
 fn mistake_in_limits(limits: Str, row: Str) -> Text {
-  mistake_in("[regular] Weeks\nrepeat 1 week starting 2027-07-05 {limits}\nM|T|W|T|F|S|S\n{row}")
+  mistake_in_body(
+    "[regular] Weeks\nrepeat 1 week starting 2027-07-05 {limits}\nM|T|W|T|F|S|S\n{row}"
+  )
 }
 
 test mistake_in_limits {
@@ -122,7 +124,7 @@ test "a dated mark is a mistake just when it's cut off in every cycle" {
   place = draft.placement(almanac)
   for at in 0..place.cell_count {
     text = draft.text(almanac, dated: at).replace("D", "É")
-    found = mistake_in("{draft.title()}\n{text}")
+    found = mistake_in_body("{draft.title()}\n{text}")
     if draft.is_cut_off(place, at) {
       cell = "{almanac.days[place.start + at].day}{["M", "É"][at % 3]}"
       expect found.starts_with("{8 + at / 7}: {cell} never counts")
@@ -145,9 +147,9 @@ test "a repeat line has a fixed form" {
 
 test "an invisible character is neither a blank line nor an empty week" {
   invisible = each("\u{200b}", "\u{feff}")
-  expect mistake_in("{february}M\n{invisible}\n.\n.")
+  expect mistake_in_body("{february}M\n{invisible}\n.\n.")
     == "9: \"{invisible}\" isn't lined up under exactly one weekday"
-  expect mistake_in("{february}M\n.\n.\n.\n\n{invisible}\n")
+  expect mistake_in_body("{february}M\n.\n.\n.\n\n{invisible}\n")
     == "13: expected a grid to begin here, with a month, repeat or every line"
 }
 
@@ -187,6 +189,19 @@ test "untidy typing changes no grid" (
   expect forms_in(tidy.lines().map(line => "{untidy(line, how)}\n").join("")) == forms_in(tidy)
 }
 
+test "any number that's one weekday off is a mistake on its row" (
+  year: ModelYear,
+  draft: DrawnDraft,
+  choice: u8,
+) {
+  almanac = Almanac(year)
+  preamble = Priority { levels: [0, 1, 2, 3] }.top()
+  position = Int(choice) % draft.placement(almanac).cell_count
+  found = mistake_in("{preamble}{draft.title()}\n{draft.text(almanac, position)}")
+  expect found.starts_with("{8 + position / 7}: ")
+  expect found.contains("under {short_names[(draft.column + position) % 7]}")
+}
+
 type Slip = left_out | repeated | commented_out | blank_line_above
 
 // Each of these would move the rows below it by a week, and a grid needn't have numbers to show
@@ -224,13 +239,9 @@ test "whichever title is lost, the mistake names its grid and asks for one" (
       text.lines().map(line => if line == "" and not has_blank_lines { "#" } else { copy line })
     if is_deleted { _ = lines.remove(opening - 2) } else { lines[opening - 2].insert(0, "# ") }
 
-    _ = Schedule.read(lines.join("\n")) catch mistake {
-      expect mistake.line == if is_deleted { opening - 1 } else { opening }
-      expect mistake.message.contains("title")
-      continue
-    }
-
-    panic("the schedule was accepted")
+    found = mistake_in(lines.join("\n"))
+    expect found.starts_with("{if is_deleted { opening - 1 } else { opening }}: ")
+    expect found.contains("title")
   }
 }
 
@@ -276,15 +287,15 @@ test "however its lines end, a schedule is read as it looks or else refused" (
 
 test "a line break is refused just where there's text after it" {
   line_break = each(LineBreak.all).text
-  expect mistake_in("\u{c}{february}M{line_break} \n.\n.\n.{line_break}") == "no mistake"
+  expect mistake_in_body("\u{c}{february}M{line_break} \n.\n.\n.{line_break}") == "no mistake"
 
   // The mark would seem to be under Monday, and be counted for Tuesday.
-  expect mistake_in("{february}    {line_break}M\n.\n.\n.")
+  expect mistake_in_body("{february}    {line_break}M\n.\n.\n.")
     .starts_with("8: this line has a hidden line break")
 
   // The second grid would have the first one's priority.
   regular = "[regular] Weeks\nrepeat 1 week starting 2027-01-04\n{week}M"
-  expect mistake_in("{february}M\n.\n.\n.\n# The usual{line_break}{regular}")
+  expect mistake_in_body("{february}M\n.\n.\n.\n# The usual{line_break}{regular}")
     .starts_with("12: this line has a hidden line break")
 }
 
@@ -302,7 +313,7 @@ test "otherwise is a mistake below the first title" {
     "[holiday] Easter\nevery Easter\nall M\n",
     "[holiday] Easter\nevery Easter\nall M\n\n",
   )
-  expect mistake_in("{above}otherwise M")
+  expect mistake_in_body("{above}otherwise M")
     == "{5 + above.count("\n")}: an otherwise line belongs before the first title"
 }
 
@@ -347,17 +358,13 @@ test "a dash anywhere in any grid's row is a mistake that says what to write" (
   rest = if is_typed_over and column < row.size { column + 1 } else { column }
   lines[at] = "{row[..column]}{dash.text}{row[rest..]}"
 
-  _ = Schedule.read(lines.join("\n")) catch mistake {
-    expect mistake.line == at + 1 and mistake.message.ends_with("use a dot or mark each night")
-    return
-  }
-
-  panic("the schedule was accepted")
+  found = mistake_in(lines.join("\n"))
+  expect found.starts_with("{at + 1}: ") and found.ends_with("use a dot or mark each night")
 }
 
 // A pattern whose first cell is Monday the 8th, and whose one row is on line 8.
 fn mistake_in_row(heading: Str, row: Str) -> Text {
-  mistake_in("[regular] Weeks\nrepeat 1 week starting 2027-02-08\n{heading}\n{row}")
+  mistake_in_body("[regular] Weeks\nrepeat 1 week starting 2027-02-08\n{heading}\n{row}")
 }
 
 test "wherever it falls, an initial one blank after a number is a mistake, and two blanks aren't" {
@@ -427,14 +434,9 @@ test "a direction mark neither makes a name nor tells two apart" {
   )
 
   file = "{top}{february}M\n.\n.\n.".replace(right, wrong)
-  _ = Schedule.read(file.replace(mark, "")) catch Mistake(expected) {
-    _ = Schedule.read(file) catch Mistake(mistake) {
-      expect mistake == expected
-      return
-    }
-  }
-
-  panic("the schedule was accepted")
+  expected = mistake_in(file.replace(mark, ""))
+  expect expected != "no mistake"
+  expect mistake_in(file) == expected
 }
 
 test "a kind that's typed alike in both places is found, whatever invisible character it has" {
