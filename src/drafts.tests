@@ -2,10 +2,16 @@
 // its own, and calls none of the program's code.
 import ./orders { Order }
 
-pub table Mark | initial: Str | person: Str {
-  maria        | "M"          | "Maria"
-  david        | "D"          | "David"
-  blank        | "."          | "(unresolved)"
+pub table ModelParent | initial: Str | given_name: Str {
+  maria               | "M"          | "Maria"
+  david               | "D"          | "David"
+}
+
+// What's typed in a cell, and whom that names.
+pub table Mark | text: Str | parent: ModelParent? {
+  maria        | "M"       | :maria
+  david        | "D"       | :david
+  dot          | "."       | none
 }
 
 pub type Kind = birthday | holiday | school | regular
@@ -138,25 +144,25 @@ pub fn Draft.placement(self, almanac: Almanac) -> Placement {
   }
 }
 
-// Its mark on each of the almanac's days.
-pub fn Draft.marks(self, almanac: Almanac) -> List<Mark> {
+// Whom it names on each of the almanac's days.
+pub fn Draft.parents(self, almanac: Almanac) -> List<ModelParent?> {
   if @shape is :recurring(order) {
     drawn = order.mended().draw(almanac.year) else panic("a mended order has no long stay")
-    return almanac.days.map(day => drawn.get(day) else :blank)
+    return almanac.days.map(day => drawn.get(day)?.parent)
   }
 
   place = @placement(almanac)
-  var marks = List.filled(almanac.days.size, Mark.blank)
+  var parents: List<ModelParent?> = List.filled(almanac.days.size, none)
   for day in place.first..=place.last {
-    marks[day] = @motif[(day - place.start) % place.cell_count % @motif.size]
+    parents[day] = @motif[(day - place.start) % place.cell_count % @motif.size].parent
   }
 
-  marks
+  parents
 }
 
 pub fn Draft.marks_the_year(self, almanac: Almanac) -> Bool {
-  for day, mark in @marks(almanac) {
-    if mark != :blank and almanac.days[day].year == almanac.year { return true }
+  for day, parent in @parents(almanac) {
+    if parent is not none and almanac.days[day].year == almanac.year { return true }
   }
 
   false
@@ -164,16 +170,16 @@ pub fn Draft.marks_the_year(self, almanac: Almanac) -> Bool {
 
 pub fn Draft.title(self) -> Text { "[{@kind.name}] {@name.name}" }
 
-// Writes out a schedule, and gives the number of the line on which each of its grids begins. Its
-// fifth line is an `otherwise`, unless that's blank.
+// Writes out a schedule, and gives the number of the line on which each of its grids begins. Any
+// `otherwise` is its fifth line.
 pub fn write_schedule(
   almanac: Almanac,
   priority: Priority,
   drafts: [Draft],
-  otherwise: Mark = :blank,
+  otherwise: ModelParent? = none,
 ) -> (Text, List<Int>) {
   var text = priority.top(), line_numbers = List<Int>()
-  if otherwise != :blank { text.add("otherwise {otherwise.initial}\n") }
+  if otherwise is some(parent) { text.add("otherwise {parent.initial}\n") }
   for draft in drafts {
     text.add("\n{draft.title()}\n")
     line_numbers.push(text.count("\n") + 1)
@@ -187,7 +193,7 @@ pub fn write_schedule(
 pub fn Draft.is_cut_off(self, place: Placement, at: Int) -> Bool {
   var day = place.start + at
   while day < place.first { day += place.cell_count }
-  @shape is :rotation(..) and @motif[at % @motif.size] != :blank and day > place.last
+  @shape is :rotation(..) and @motif[at % @motif.size] != :dot and day > place.last
 }
 
 // The cell at the position `misnumbered` gets the number of the day after it. An initial that's cut
@@ -213,7 +219,7 @@ pub fn Draft.text(self, almanac: Almanac, misnumbered: Int? = none, dated: Int? 
     var cell = if has_number { "{almanac.days[day].day}" } else { "" }
     if misnumbered == at { cell = "{almanac.days[day + 1].day}" }
     if @shape is :rotation(..) or place.first <= day <= place.last {
-      cell.add(@motif[at % @motif.size].initial)
+      cell.add(@motif[at % @motif.size].text)
     }
 
     cells.push(cell)

@@ -69,9 +69,7 @@ fn Day.text(self) -> Text {
   }
 }
 
-fn row_text(label: Str, row: [Mark]) -> Text {
-  "{label} {row.map(mark => mark.initial).join(" ")}\n"
-}
+fn row_text(label: Str, row: [Mark]) -> Text { "{label} {row.map(mark => mark.text).join(" ")}\n" }
 
 pub fn Order.text(self, year: ModelYear) -> Text {
   var text = "every {@start.text()}"

@@ -1,4 +1,4 @@
-import ./drafts { Mark, ModelDay, ModelYear }
+import ./drafts { ModelDay, ModelParent, ModelYear }
 import ./helpers { mistake_in }
 import ./orders { Day, Offset, Order }
 import ./samples { top }
@@ -220,14 +220,14 @@ fn check_order(order: Order, year: ModelYear) {
   layer = Schedule.read(opening + grid).entries[0].grid_for(year)
   eve = time.Date { year: year - 1, month: 12, day: 31 }
   for date in eve.through(time.Date { year, month: 12, day: 31 }) {
-    mark: Mark = match layer.mark_on(date.day_number()) {
+    parent: ModelParent? = match layer.mark_on(date.day_number()) {
       some(:first) => :maria
       some(:second) => :david
-      none => :blank
+      none => none
     }
 
-    expect mark
-      == (drawn.get(ModelDay { year: date.year, month: date.month, day: date.day }) else :blank)
+    expect parent
+      == drawn.get(ModelDay { year: date.year, month: date.month, day: date.day })?.parent
   }
 }
 
@@ -266,7 +266,7 @@ test "stays that begin and end around New Year agree with the model" {
   for start in days {
     for end in days {
       for offset in -1..=1 {
-        rows: orders.Rows = :both([:maria, :blank], [:david, :david, :maria])
+        rows: orders.Rows = :both([:maria, :dot], [:david, :david, :maria])
         check_order(Order { start, end, rows, since: offset, until: offset }, year)
       }
     }

@@ -1,18 +1,30 @@
 // Compares the reports on generated schedules with a plain model, which paints each grid's marks
 // onto a calendar of its own.
 import ./drafts {
-  Almanac, Column, Draft, Drafts, Level, Mark, ModelYear, Priority, month_names, short_names,
+  Almanac, Column, Draft, Drafts, Level, ModelParent, ModelYear, Priority, month_names, short_names,
   write_schedule,
 }
 
 // A grid's mark on one day. `grid` is its position in the file.
-data Stroke { grid: Int, level: Level, mark: Mark }
+data Stroke { grid: Int, level: Level, parent: ModelParent }
+
+// Who has a night, as the calendar and the handovers show it.
+table Holder | initial: Str | label: Str {
+  maria      | "M"          | "Maria"
+  david      | "D"          | "David"
+  unresolved | "?"          | "(unresolved)"
+}
+
+table holder_for(parent: ModelParent) -> Holder {
+  :maria => :maria
+  :david => :david
+}
 
 data Model {
   almanac: Almanac,
   priority: Priority,
   drafts: List<Draft>,
-  otherwise: Mark,  // It's blank if there's no such line.
+  otherwise: ModelParent?,
   line_numbers: List<Int>,
   strokes: List<List<Stroke>>,  // All the marks on each of the almanac's days.
 }
@@ -20,10 +32,9 @@ data Model {
 fn paint(almanac: Almanac, priority: Priority, drafts: [Draft]) -> List<List<Stroke>> {
   var strokes = List.filled(almanac.days.size, List<Stroke>())
   for grid, draft in drafts {
-    for day, mark in draft.marks(almanac) {
-      if mark != :blank {
-        strokes[day].push(Stroke { grid, level: priority.level_of(draft.kind), mark })
-      }
+    for day, named in draft.parents(almanac) {
+      parent = named else continue
+      strokes[day].push(Stroke { grid, level: priority.level_of(draft.kind), parent })
     }
   }
 
@@ -35,11 +46,11 @@ fn Model.showing(self, day: Int) -> List<Stroke> {
   @strokes[day].filter(stroke => not @strokes[day].any(other => other.level < stroke.level))
 }
 
-// Who has the night. It's blank if nothing gives it, or if the marks that show disagree.
-fn Model.holder(self, day: Int) -> Mark {
+// A night is unresolved if nothing gives it, or if the marks that show disagree.
+fn Model.holder(self, day: Int) -> Holder {
   showing = @showing(day)
-  top = showing.first() else return @otherwise
-  if showing.all(stroke => stroke.mark == top.mark) { top.mark } else { :blank }
+  parent = showing.first()?.parent else @otherwise else return :unresolved
+  if showing.all(stroke => stroke.parent == parent) { holder_for(parent) } else { :unresolved }
 }
 
 fn Model.year_days(self) -> List<Int> {
@@ -64,8 +75,7 @@ fn Model.month_lines(self, month: time.Month) -> List<Text> {
     // Each night goes directly under the name of its weekday.
     left = lines[1].find_bytes(short_names[day % 7]) else panic("the heading has every weekday")
     number = "{@almanac.days[day].day}".pad_start(2)
-    initial = @holder(day).initial.replace(".", "?")
-    lines[lines.size - 1] = lines[lines.size - 1].pad_end(left) + number + initial
+    lines[lines.size - 1] = lines[lines.size - 1].pad_end(left) + number + @holder(day).initial
   }
 
   lines
@@ -88,7 +98,7 @@ fn Model.calendar(self) -> Text {
 
 fn Model.counts(self, days: [Int]) -> List<Int> {
   holders = days.map(day => @holder(day))
-  Mark.all.map(mark => holders.count(holder => holder == mark))
+  Holder.all.map(counted => holders.count(holder => holder == counted))
 }
 
 fn Model.overnights(self) -> List<Text> {
@@ -106,7 +116,7 @@ fn Model.overnights(self) -> List<Text> {
 }
 
 fn Model.unresolved(self) -> List<Text> {
-  days = @year_days().filter(day => @holder(day) == :blank)
+  days = @year_days().filter(day => @holder(day) == :unresolved)
   var lines: List<Text> = ["Unresolved nights: {days.size}"]
   for day in days {
     sides = @showing(day)
@@ -119,7 +129,7 @@ fn Model.unresolved(self) -> List<Text> {
     lines.push("{@dated(day)} {reason}")
     for side in sides {
       name = @drafts[side.grid].name.name
-      lines.push("{name} (line {@line_numbers[side.grid]}) says {side.mark.person}")
+      lines.push("{name} (line {@line_numbers[side.grid]}) says {side.parent.given_name}")
     }
   }
 
@@ -130,17 +140,17 @@ fn Model.handovers(self) -> List<Text> {
   var lines = List<Text>(), unsettled = 0
   for at, day in @year_days() {
     (last_night, tonight) = (@holder(day - 1), @holder(day))
-    is_first_night = at == 0 and @strokes[day - 1].is_empty() and @otherwise == :blank
+    is_first_night = at == 0 and @strokes[day - 1].is_empty() and @otherwise is none
     if last_night == tonight or is_first_night { continue }
-    if last_night == :blank or tonight == :blank { unsettled += 1 }
+    if last_night == :unresolved or tonight == :unresolved { unsettled += 1 }
 
     var names = List<Str>()
     for stroke in @showing(day) { names.push_unique(@drafts[stroke.grid].name.name) }
     if names.is_empty() {
-      names.push(if tonight == :blank { "no grid" } else { "At all other times" })
+      names.push(if tonight == :unresolved { "no grid" } else { "At all other times" })
     }
 
-    lines.push("{@dated(day)} {last_night.person} to {tonight.person} {names.join(", ")}")
+    lines.push("{@dated(day)} {last_night.label} to {tonight.label} {names.join(", ")}")
   }
 
   open = if unsettled > 0 { ", and {unsettled} not yet settled" } else { "" }
@@ -166,7 +176,7 @@ fn Model.grid_summary(self) -> List<Text> {
     }
   }
 
-  if @otherwise != :blank {
+  if @otherwise is not none {
     lines.push("At all other times 5 {@year_days().count(day => @strokes[day].is_empty())} 0")
   }
 
@@ -174,7 +184,12 @@ fn Model.grid_summary(self) -> List<Text> {
 }
 
 // The calendar has to match to the column, and each table after it word for word.
-fn check_report(year: ModelYear, priority: Priority, drafts: [Draft], otherwise: Mark = :blank) {
+fn check_report(
+  year: ModelYear,
+  priority: Priority,
+  drafts: [Draft],
+  otherwise: ModelParent? = none,
+) {
   almanac = Almanac(year)
   (file, line_numbers) = write_schedule(almanac, priority, drafts, otherwise)
   model = Model {
@@ -225,7 +240,7 @@ test "crowded schedules agree with the model, in leap years and others" {
     column,
     style: :spaces,
     is_numbered: true,
-    motif: [:maria, :maria, :david, :blank, :david],
+    motif: [:maria, :maria, :david, :dot, :david],
   }
 
   check_report(
@@ -238,6 +253,6 @@ test "crowded schedules agree with the model, in leap years and others" {
       Draft { ..weeks, kind: :holiday, name: :spring, shape: :month(3), motif: [:david] },
       Draft { ..weeks, kind: :birthday, name: :summer, shape: :rotation(3, 14, 9, 200), column: 1 },
     ],
-    each(:blank, :david),
+    each(none, some(ModelParent.david)),
   )
 }

@@ -118,7 +118,7 @@ test "a dated mark is a mistake just when it's cut off in every cycle" {
     column: 3,
     style: :spaces,
     is_numbered: false,
-    motif: [:maria, :david, :blank],
+    motif: [:maria, :david, :dot],
   }
 
   place = draft.placement(almanac)

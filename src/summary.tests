@@ -1,6 +1,6 @@
 import time
 import ./drafts {
-  Almanac, Draft, Drafts, Kind, Mark, ModelYear, Priority, short_names, write_schedule,
+  Almanac, Draft, Drafts, Kind, ModelParent, ModelYear, Priority, short_names, write_schedule,
 }
 
 type Extra = Int where 0 <= it <= 3
@@ -48,7 +48,7 @@ fn check_summary(
   extra: Extra,
   priority: Priority,
   drafts: [Draft],
-  otherwise: Mark,
+  otherwise: ModelParent?,
 ) {
   (file, line_numbers) = write_schedule(Almanac(year), priority, drafts, otherwise)
   schedule = Schedule.read(file)
@@ -92,7 +92,7 @@ test "a summary is what one gets by adding up the years' own reports on paper" (
   extra: Extra,
   priority: Priority,
   drafts: Drafts,
-  otherwise: Mark,
+  otherwise: ModelParent?,
 ) {
   set_time_limit(120s)
   check_summary(year, extra, priority, drafts, otherwise)

@@ -1,7 +1,7 @@
 // Names in other scripts, and the direction marks and control characters that come with them.
 import server/scenarios { CommandResult, run_command }
 import ../alphabets { Spelling }
-import ../drafts { Almanac, Drafts, Mark, Priority, write_schedule }
+import ../drafts { Almanac, Drafts, ModelParent, Priority, write_schedule }
 import ../main { with_tool }
 import ../samples { birthday, family, otherwise_david, otherwise_maria }
 
@@ -67,7 +67,7 @@ test "in any alphabet, all that's printed keeps its column, and right-to-left wo
   spelling: Spelling,
   priority: Priority,
   drafts: Drafts,
-  otherwise: Mark,
+  otherwise: ModelParent?,
   is_through: Bool,
 ) with scenarios {
   set_time_limit(120s)

@@ -1,6 +1,6 @@
 // The warnings about grids that mark no night: of the counted year, and then under --through.
 import server/scenarios { CommandResult, run_command }
-import ../drafts { Almanac, Drafts, Mark, ModelYear, Priority, write_schedule }
+import ../drafts { Almanac, Drafts, ModelParent, ModelYear, Priority, write_schedule }
 import ../main { with_tool }
 import ../samples { birthday, family, otherwise_maria }
 
@@ -31,7 +31,7 @@ test "the warnings are for just the grids that mark no night of the year" (
   year: ModelYear,
   priority: Priority,
   drafts: Drafts,
-  otherwise: Mark,
+  otherwise: ModelParent?,
 ) with scenarios {
   set_time_limit(120s)
   almanac = Almanac(year)
