@@ -1,5 +1,6 @@
-// Generates schedules and draws them as text, for the model in report.tests. It has a calendar of
-// its own, and calls none of the program's code.
+// Generates schedules and writes them out, for every test that needs one. A grid is either a
+// Sketch, which is drawn here, or an Order from orders.tests. This file has a calendar of its own,
+// and calls none of the program's code.
 import ./orders { Order }
 
 pub table ModelParent | initial: Str | given_name: Str {
@@ -21,7 +22,6 @@ pub type Style = spaces | bars | tabs
 pub type Shape =
   | month(MonthIndex)
   | rotation(weeks: Weeks, start_week: WeekIndex, delay: Delay?, length: Length?)
-  | recurring(Order)
 
 // Grids reach into the years on either side, so those have to have four digits too.
 pub type ModelYear = Int where 2 <= it <= 9998
@@ -32,19 +32,13 @@ pub type Delay = Int where 0 <= it <= 20
 pub type Length = Int where 1 <= it <= 200
 pub type Column = Int where 0 <= it <= 6       // The weekday that the rows begin with. Monday is 0.
 pub type Motif = List<Mark> where it.size > 0  // It's repeated to fill the cells.
-pub type Drafts = List<Draft> where it.size <= 8
-pub type DrawnDraft = Draft where it.shape is not :recurring(_)
+pub type Drafts = List<Draft> where it.size <= 11
 pub type Level = Int where 0 <= it <= 3  // Level 0 is the highest.
 
-pub data Draft {
-  kind: Kind,
-  name: Name,
-  shape: Shape,
-  column: Column,
-  style: Style,
-  is_numbered: Bool,
-  motif: Motif,
-}
+// A grid and its title.
+pub data Draft { kind: Kind, name: Name, form: DraftForm }
+pub type DraftForm = drawn(Sketch) | recurring(Order)
+pub data Sketch { shape: Shape, column: Column, style: Style, is_numbered: Bool, motif: Motif }
 
 // Each kind has a level, so the kinds can be in any order, and any of them can be equal.
 pub data Priority { levels: [Level; 4] }
@@ -54,7 +48,7 @@ pub data ModelDay { year: Int, month: Int, day: Int }
 // The days around a year. The first is a Monday, and the others go by their positions.
 pub data Almanac { year: Int, days: List<ModelDay> }
 
-// A draft's cells begin on the day `start`, and it's in force from `first` through `last`.
+// A sketch's cells begin on the day `start`, and it's in force from `first` through `last`.
 pub data Placement { start: Int, cell_count: Int, first: Int, last: Int }
 
 pub const short_names = ["Mon", "Tue", "Wed", "Thu", "Fri", "Sat", "Sun"]
@@ -123,7 +117,7 @@ pub fn Almanac.month_title(self, at: Int) -> Text {
   "{month_names[@days[at].month - 1]} {@days[at].year.zero_pad(4)}"
 }
 
-pub fn Draft.placement(self, almanac: Almanac) -> Placement {
+pub fn Sketch.placement(self, almanac: Almanac) -> Placement {
   match @shape {
     :month(index) => {
       inside = almanac.days_of(index)
@@ -140,17 +134,10 @@ pub fn Draft.placement(self, almanac: Almanac) -> Placement {
       end = min(first + (length else almanac.days.size), almanac.days.size)
       Placement { start, cell_count: weeks * 7, first, last: end - 1 }
     }
-    :recurring(_) => panic("an every grid has no weeks")
   }
 }
 
-// Whom it names on each of the almanac's days.
-pub fn Draft.parents(self, almanac: Almanac) -> List<ModelParent?> {
-  if @shape is :recurring(order) {
-    drawn = order.mended().draw(almanac.year) else panic("a mended order has no long stay")
-    return almanac.days.map(day => drawn.get(day)?.parent)
-  }
-
+fn Sketch.parents(self, almanac: Almanac) -> List<ModelParent?> {
   place = @placement(almanac)
   var parents: List<ModelParent?> = List.filled(almanac.days.size, none)
   for day in place.first..=place.last {
@@ -158,6 +145,61 @@ pub fn Draft.parents(self, almanac: Almanac) -> List<ModelParent?> {
   }
 
   parents
+}
+
+// The cell at this position has an initial, and the grid is never in force on one of its days.
+pub fn Sketch.is_cut_off(self, place: Placement, at: Int) -> Bool {
+  var day = place.start + at
+  while day < place.first { day += place.cell_count }
+  @shape is :rotation(..) and @motif[at % @motif.size] != :dot and day > place.last
+}
+
+// The cell at the position `misnumbered` gets the number of the day after it. An initial that's cut
+// off has no number, unless it's at the position `dated`.
+pub fn Sketch.text(self, almanac: Almanac, misnumbered: Int? = none, dated: Int? = none) -> Text {
+  place = @placement(almanac)
+  var text = match @shape {
+    :month(_) => "month {almanac.month_title(place.first)}\n"
+    :rotation(weeks, _, delay, length) => {
+      from = if delay is none { "" } else { " from {almanac.iso(place.first)}" }
+      through = if length is none { "" } else { " through {almanac.iso(place.last)}" }
+      "repeat {weeks} weeks starting {almanac.iso(place.start)}{from}{through}\n"
+    }
+  }
+
+  var cells: List<Text> = List.filled_by(7, at => copy short_names[(@column + at) % 7])
+  for at in 0..place.cell_count {
+    day = place.start + at
+    has_number = dated == at or (@is_numbered and not @is_cut_off(place, at))
+    var cell = if has_number { "{almanac.days[day].day}" } else { "" }
+    if misnumbered == at { cell = "{almanac.days[day + 1].day}" }
+    if @shape is :rotation(..) or place.first <= day <= place.last {
+      cell.add(@motif[at % @motif.size].text)
+    }
+
+    cells.push(cell)
+  }
+
+  for row in cells.chunks(7) {
+    text.add(match @style {
+      :spaces => row.map(cell => cell.pad_start(4)).join("") + "\n"
+      :bars => "| {row.join(" | ")} |\n"
+      :tabs => row.join("\t") + "\n"
+    })
+  }
+
+  text
+}
+
+// Whom it names on each of the almanac's days.
+pub fn Draft.parents(self, almanac: Almanac) -> List<ModelParent?> {
+  match @form {
+    :drawn(sketch) => sketch.parents(almanac)
+    :recurring(order) => {
+      drawn = order.mended().draw(almanac.year) else panic("a mended order has no long stay")
+      almanac.days.map(day => drawn.get(day)?.parent)
+    }
+  }
 }
 
 pub fn Draft.marks_the_year(self, almanac: Almanac) -> Bool {
@@ -183,55 +225,11 @@ pub fn write_schedule(
   for draft in drafts {
     text.add("\n{draft.title()}\n")
     line_numbers.push(text.count("\n") + 1)
-    text.add(draft.text(almanac))
-  }
-
-  (text, line_numbers)
-}
-
-// The cell at this position has an initial, and the grid is never in force on one of its days.
-pub fn Draft.is_cut_off(self, place: Placement, at: Int) -> Bool {
-  var day = place.start + at
-  while day < place.first { day += place.cell_count }
-  @shape is :rotation(..) and @motif[at % @motif.size] != :dot and day > place.last
-}
-
-// The cell at the position `misnumbered` gets the number of the day after it. An initial that's cut
-// off has no number, unless it's at the position `dated`.
-pub fn Draft.text(self, almanac: Almanac, misnumbered: Int? = none, dated: Int? = none) -> Text {
-  if @shape is :recurring(order) { return order.mended().text(almanac.year) }
-
-  place = @placement(almanac)
-  var text = match @shape {
-    :month(_) => "month {almanac.month_title(place.first)}\n"
-    :rotation(weeks, _, delay, length) => {
-      from = if delay is none { "" } else { " from {almanac.iso(place.first)}" }
-      through = if length is none { "" } else { " through {almanac.iso(place.last)}" }
-      "repeat {weeks} weeks starting {almanac.iso(place.start)}{from}{through}\n"
-    }
-    :recurring(_) => panic("an every grid has no weeks")
-  }
-
-  var cells: List<Text> = List.filled_by(7, at => copy short_names[(@column + at) % 7])
-  for at in 0..place.cell_count {
-    day = place.start + at
-    has_number = dated == at or (@is_numbered and not @is_cut_off(place, at))
-    var cell = if has_number { "{almanac.days[day].day}" } else { "" }
-    if misnumbered == at { cell = "{almanac.days[day + 1].day}" }
-    if @shape is :rotation(..) or place.first <= day <= place.last {
-      cell.add(@motif[at % @motif.size].text)
-    }
-
-    cells.push(cell)
-  }
-
-  for row in cells.chunks(7) {
-    text.add(match @style {
-      :spaces => row.map(cell => cell.pad_start(4)).join("") + "\n"
-      :bars => "| {row.join(" | ")} |\n"
-      :tabs => row.join("\t") + "\n"
+    text.add(match draft.form {
+      :drawn(sketch) => sketch.text(almanac)
+      :recurring(order) => order.mended().text(almanac.year)
     })
   }
 
-  text
+  (text, line_numbers)
 }

@@ -1,8 +1,8 @@
 // Compares the reports on generated schedules with a plain model, which paints each grid's marks
 // onto a calendar of its own.
 import ./drafts {
-  Almanac, Column, Draft, Drafts, Level, ModelParent, ModelYear, Priority, month_names, short_names,
-  write_schedule,
+  Almanac, Column, Draft, Drafts, Level, ModelParent, ModelYear, Priority, Sketch, month_names,
+  short_names, write_schedule,
 }
 
 // A grid's mark on one day. `grid` is its position in the file.
@@ -61,9 +61,12 @@ fn Model.year_days(self) -> List<Int> {
 
 fn Model.dated(self, day: Int) -> Text { "{short_names[day % 7]} {@almanac.iso(day)}" }
 
+fn Model.sketches(self) -> List<Sketch> {
+  @drafts.filter_map(draft => if draft.form is :drawn(sketch) { sketch } else { none })
+}
+
 fn Model.month_lines(self, month: time.Month) -> List<Text> {
-  first_column: Column =
-    @drafts.first_where(draft => draft.shape is not :recurring(_))?.column else 6
+  first_column: Column = @sketches().first()?.column else 6
   days = @almanac.days_of(month)
   var lines: List<Text> = [
     @almanac.month_title(days[0]),
@@ -233,9 +236,7 @@ test "a report with otherwise agrees with the model" (
 test "crowded schedules agree with the model, in leap years and others" {
   set_time_limit(120s)
   column = each(0, 3, 6)
-  weeks = Draft {
-    kind: :regular,
-    name: :winter,
+  weeks = Sketch {
     shape: :rotation(2, 0, none, none),
     column,
     style: :spaces,
@@ -243,15 +244,19 @@ test "crowded schedules agree with the model, in leap years and others" {
     motif: [:maria, :maria, :david, :dot, :david],
   }
 
+  term = Sketch { ..weeks, shape: :rotation(1, 6, none, 120), column: 4, style: :bars }
+  february = Sketch { ..weeks, shape: :month(2), style: :tabs }
+  march = Sketch { ..weeks, shape: :month(3), motif: [:david] }
+  season = Sketch { ..weeks, shape: :rotation(3, 14, 9, 200), column: 1 }
   check_report(
     each(1900, 2000, 2027, 2028),
     Priority { levels: each([0, 1, 2, 3], [1, 0, 0, 1]) },
     [
-      weeks,
-      Draft { ..weeks, kind: :school, shape: :rotation(1, 6, none, 120), column: 4, style: :bars },
-      Draft { ..weeks, kind: :holiday, name: :spring, shape: :month(2), style: :tabs },
-      Draft { ..weeks, kind: :holiday, name: :spring, shape: :month(3), motif: [:david] },
-      Draft { ..weeks, kind: :birthday, name: :summer, shape: :rotation(3, 14, 9, 200), column: 1 },
+      Draft { kind: :regular, name: :winter, form: :drawn(weeks) },
+      Draft { kind: :school, name: :winter, form: :drawn(term) },
+      Draft { kind: :holiday, name: :spring, form: :drawn(february) },
+      Draft { kind: :holiday, name: :spring, form: :drawn(march) },
+      Draft { kind: :birthday, name: :summer, form: :drawn(season) },
     ],
     each(none, some(ModelParent.david)),
   )

@@ -1,5 +1,5 @@
 import ./drafts {
-  Almanac, Draft, Drafts, DrawnDraft, ModelYear, Priority, short_names, write_schedule,
+  Almanac, Draft, Drafts, Kind, ModelYear, Name, Priority, Sketch, short_names, write_schedule,
 }
 import ./helpers { mistake_in }
 import ./source { Mistake }
@@ -111,9 +111,7 @@ test mistake_in_limits {
 
 test "a dated mark is a mistake just when it's cut off in every cycle" {
   almanac = Almanac(2027)
-  draft = Draft {
-    kind: :regular,
-    name: :winter,
+  sketch = Sketch {
     shape: :rotation(2, 8, each(0, 1, 13, 14, 20), each(1, 7, 13, 14)),
     column: 3,
     style: :spaces,
@@ -121,11 +119,11 @@ test "a dated mark is a mistake just when it's cut off in every cycle" {
     motif: [:maria, :david, :dot],
   }
 
-  place = draft.placement(almanac)
+  place = sketch.placement(almanac)
   for at in 0..place.cell_count {
-    text = draft.text(almanac, dated: at).replace("D", "É")
-    found = mistake_in_body("{draft.title()}\n{text}")
-    if draft.is_cut_off(place, at) {
+    text = sketch.text(almanac, dated: at).replace("D", "É")
+    found = mistake_in_body("[regular] Weeks\n{text}")
+    if sketch.is_cut_off(place, at) {
       cell = "{almanac.days[place.start + at].day}{["M", "É"][at % 3]}"
       expect found.starts_with("{8 + at / 7}: {cell} never counts")
     } else {
@@ -191,15 +189,17 @@ test "untidy typing changes no grid" (
 
 test "any number that's one weekday off is a mistake on its row" (
   year: ModelYear,
-  draft: DrawnDraft,
+  kind: Kind,
+  name: Name,
+  sketch: Sketch,
   choice: u8,
 ) {
   almanac = Almanac(year)
   preamble = Priority { levels: [0, 1, 2, 3] }.top()
-  position = Int(choice) % draft.placement(almanac).cell_count
-  found = mistake_in("{preamble}{draft.title()}\n{draft.text(almanac, position)}")
+  position = Int(choice) % sketch.placement(almanac).cell_count
+  found = mistake_in("{preamble}[{kind.name}] {name.name}\n{sketch.text(almanac, position)}")
   expect found.starts_with("{8 + position / 7}: ")
-  expect found.contains("under {short_names[(draft.column + position) % 7]}")
+  expect found.contains("under {short_names[(sketch.column + position) % 7]}")
 }
 
 type Slip = left_out | repeated | commented_out | blank_line_above
@@ -208,12 +208,14 @@ type Slip = left_out | repeated | commented_out | blank_line_above
 // that.
 test "a slip of a whole row is a mistake" (
   year: ModelYear,
-  draft: DrawnDraft,
+  kind: Kind,
+  name: Name,
+  sketch: Sketch,
   choice: u8,
   slip: Slip,
 ) {
-  almanac = Almanac(year)
-  (text, line_numbers) = write_schedule(almanac, Priority { levels: [0, 1, 2, 3] }, [draft])
+  draft = Draft { kind, name, form: :drawn(sketch) }
+  (text, line_numbers) = write_schedule(Almanac(year), Priority { levels: [0, 1, 2, 3] }, [draft])
   var lines: List<Text> = text.lines().map(line => copy line)
   first_row = line_numbers[0] + 1
   at = first_row + Int(choice) % (lines.size - first_row)
@@ -351,7 +353,7 @@ test "a dash anywhere in any grid's row is a mistake that says what to write" (
 ) {
   (text, line_numbers) = write_schedule(Almanac(2027), Priority { levels: [0, 1, 2, 3] }, [draft])
   var lines: List<Text> = text.lines().map(line => copy line)
-  first_row = if draft.shape is :recurring(_) { line_numbers[0] } else { line_numbers[0] + 1 }
+  first_row = if draft.form is :recurring(_) { line_numbers[0] } else { line_numbers[0] + 1 }
   at = first_row + Int(row_choice) % (lines.size - first_row)
   row = lines[at]
   column = Int(column_choice) % (row.size + 1)

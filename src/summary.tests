@@ -30,7 +30,7 @@ fn gap_warnings(
     alike = List
       .filled_by(drafts.size, other => other)
       .filter(other => drafts[other].title() == draft.title())
-    if alike[0] != at or alike.all(other => drafts[other].shape is :recurring(_)) { continue }
+    if alike[0] != at or alike.all(other => drafts[other].form is :recurring(_)) { continue }
 
     var missing = List<Text>()
     for offset, lines in unused {
