@@ -1,15 +1,15 @@
 // Writes out a year for people to read.
 import time { Date }
 import ./grids { Grid, Parent }
-import ./layout { format_table, isolated, isolated_pair }
+import ./layout { format_table, isolated }
 import ./nights { top_grids }
-import ./preamble { Preamble }
-import ./schedule { Entry, Schedule }
+import ./schedule { Schedule }
 import ./tally { Night, Totals, Year, handovers_of, nights_of, opening_parent, totals_of }
 import ./weekdays { weekday_name }
+import ./wording {
+  marks_no_night_of, overnights_table, share_row, totals_row, unresolved_list, warning,
+}
 import ./calendar
-
-type Percent = Decimal(1)
 
 // What an `otherwise` line is called, where a grid would have its name.
 const other_times = "At all other times"
@@ -69,33 +69,6 @@ fn Report.overnights(self) -> Text {
   rows.push(share_row(totals))
   overnights_table(@schedule.preamble, rows)
 }
-
-pub fn overnights_table(preamble: Preamble, take rows: List<List<Text>>) -> Text {
-  (first, second) = isolated_pair(preamble.first.name, preamble.second.name)
-  rows.insert(0, ["Overnights", first, second, "Unresolved", "Nights"])
-  format_table(rows, [:left, :right, :right, :right, :right])
-}
-
-pub fn totals_row(label: Str, totals: Totals) -> List<Text> {
-  [label, "{totals.first}", "{totals.second}", "{totals.unresolved}", "{totals.nights()}"]
-}
-
-pub fn share_row(totals: Totals) -> List<Text> {
-  nights = totals.nights()
-  [
-    "Share",
-    share(totals.first, nights),
-    share(totals.second, nights),
-    share(totals.unresolved, nights),
-  ]
-}
-
-fn share(count: Size, nights: Int) -> Text {
-  percent = Percent.from_ratio(100 * count, nights, :half_up) else panic("a year has nights")
-  "{percent}%"
-}
-
-pub fn unresolved_list(count: Size, lines: Str) -> Text { "Unresolved nights: {count}\n{lines}" }
 
 pub fn Report.unresolved_lines(self) -> Text {
   var text = ""
@@ -169,7 +142,7 @@ fn Report.grid_summary(self) -> Text {
       "{marked}",
       "{marked - on_top[at]}",
     ]
-    if marked == 0 { row.push("marks no night of {@year}") }
+    if marked == 0 { row.push(marks_no_night_of("{@year}")) }
     rows.push(row)
   }
 
@@ -200,10 +173,6 @@ pub fn Report.is_marked_by(self, at: Size) -> Bool {
   new_year = Date { year: @year, month: 1, day: 1 }.day_number()
   if grid.last_night < new_year or grid.first_night >= new_year + @nights.size { return false }
   @nights.any(night => grid.mark_on(night.date.day_number()) is not none)
-}
-
-pub fn warning(entry: Entry, period: Str) -> Text {
-  "{entry.title.heading()} (line {entry.line}) marks no night of {period}"
 }
 
 fn Report.name_of(self, side: Parent?) -> Text {
