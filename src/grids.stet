@@ -32,7 +32,10 @@ pub fn Grid.mark_on(self, day: DayNumber) -> Parent? {
   claim if day < @first_night or day > @last_night { result is none }
 
   if not (@first_night <= day <= @last_night) { return none }
-  @marks[(day - @start).floor_mod(@marks.size)]
+
+  // Only a pattern goes past its first cycle, so the other grids are spared a division.
+  offset = day - @start
+  @marks[if 0 <= offset < @marks.size { offset } else { offset.floor_mod(@marks.size) }]
 }
 
 // While a grid is in force, each mark falls on its own night, and again after each whole cycle.

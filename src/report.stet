@@ -142,7 +142,7 @@ fn Report.grid_summary(self) -> Text {
       "{marked}",
       "{marked - on_top[at]}",
     ]
-    if marked == 0 { row.push(marks_no_night_of("{@year}")) }
+    if not @is_marked_by(at) { row.push(marks_no_night_of("{@year}")) }
     rows.push(row)
   }
 
@@ -168,11 +168,14 @@ pub fn Report.is_marked_by(self, at: Size) -> Bool {
   require at < @layers.size
   claim result == @nights.any(night => @layers[at].mark_on(night.date.day_number()) is not none)
 
-  // --through asks this of each drawn grid in each year, and most are for another year.
+  // --through asks this of each grid in each year, and most drawn grids are for another year.
   grid = @layers[at]
   new_year = Date { year: @year, month: 1, day: 1 }.day_number()
-  if grid.last_night < new_year or grid.first_night >= new_year + @nights.size { return false }
-  @nights.any(night => grid.mark_on(night.date.day_number()) is not none)
+  for day in max(new_year, grid.first_night)..min(new_year + @nights.size, grid.last_night + 1) {
+    if grid.mark_on(day) is not none { return true }
+  }
+
+  false
 }
 
 fn Report.name_of(self, side: Parent?) -> Text {

@@ -15,30 +15,14 @@ pub fn is_in_range(first_year: Year, last_year: Year) -> Bool {
 
 type Average = Decimal(1)
 
-// The positions in the file of the grids that have one kind and one name, and the counted years in
-// which none of them marks a night.
-data Series { grids: List<Size>, missing_years: List<Year> = [] }
-
-// Those that have a drawn grid, in the file's order. An `every` grid only skips a year by its rule.
-fn drawn_series(schedule: Schedule) -> List<Series> {
-  entries = schedule.entries
-  List
-    .filled_by(entries.size, at => Size(at))
-    .group_by(at => (unicode.name_key(entries[at].title.kind), entries[at].title.name))
-    .values()
-    .filter(grids => grids.any(at => entries[at].form is :drawn(..)))
-    .map(grids => Series { grids })
-}
-
-// `is_used` says of each grid whether it marks a night of any of the years.
+// `marked` says, for each grid in the file and then each of the years, whether it marks a night.
 pub type Summary {
   schedule: read Schedule,
   first_year: Year,
   last_year: Year,
   years: List<Totals>,
   unresolved_lines: Text,
-  is_used: List<Bool>,
-  series: List<Series>,
+  marked: List<List<Bool>>,
 }
   claim @years.size == @last_year - @first_year + 1
 
@@ -51,18 +35,15 @@ pub fn Summary.new(schedule: Schedule, first_year: Year, last_year: Year) -> Sum
   claim result.first_year == first_year and result.last_year == last_year
 
   var years = List<Totals>(), unresolved_lines = ""
-  var is_used = List.filled(schedule.entries.size, false), series = drawn_series(schedule)
+  var marked = List.filled(schedule.entries.size, List<Bool>())
   for year in first_year..last_year + 1 {
     report = Report.new(schedule, year)
     years.push(report.totals())
     unresolved_lines.add(report.unresolved_lines())
-    for at in 0..is_used.size { is_used[at] = is_used[at] or report.is_marked_by(at) }
-    for edit alike in series {
-      if not alike.grids.any(at => report.is_marked_by(at)) { alike.missing_years.push(year) }
-    }
+    for at in 0..marked.size { marked[at].push(report.is_marked_by(at)) }
   }
 
-  Summary { schedule, first_year, last_year, years, unresolved_lines, is_used, series }
+  Summary { schedule, first_year, last_year, years, unresolved_lines, marked }
 }
 
 fn Summary.totals(self) -> Totals {
@@ -120,14 +101,35 @@ fn Summary.average(self, count: Int) -> Text {
 pub fn Summary.warnings(self) -> List<Text> {
   var warnings = List<Text>()
   for at, entry in @schedule.entries {
-    if not @is_used[at] { warnings.push(warning(entry, @period())) }
+    if not @marked[at].has(true) { warnings.push(warning(entry, @period())) }
   }
 
-  for alike in @series {
-    if not (0 < alike.missing_years.size < @years.size) { continue }
-    period = alike.missing_years.map(year => "{year}").join(", ")
-    warnings.push(warning(@schedule.entries[alike.grids[0]], period))
+  for series in drawn_series(@schedule) {
+    missing = @years_missed_by(series)
+    if not (0 < missing.size < @years.size) { continue }
+    period = missing.map(year => "{year}").join(", ")
+    warnings.push(warning(@schedule.entries[series[0]], period))
   }
 
   warnings
+}
+
+// The positions in the file of the grids that have one kind and one name.
+type Series = List<Size>
+
+// Those that have a drawn grid, in the file's order. An `every` grid only skips a year by its rule.
+fn drawn_series(schedule: Schedule) -> List<Series> {
+  entries = schedule.entries
+  List
+    .filled_by(entries.size, at => Size(at))
+    .group_by(at => (unicode.name_key(entries[at].title.kind), entries[at].title.name))
+    .values()
+    .filter(series => series.any(at => entries[at].form is :drawn(..)))
+}
+
+// The counted years in which none of its grids marks a night.
+fn Summary.years_missed_by(self, series: Series) -> List<Int> {
+  List
+    .filled_by(@years.size, offset => @first_year + offset)
+    .filter(year => not series.any(at => @marked[at][year - @first_year]))
 }
