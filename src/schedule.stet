@@ -1,13 +1,10 @@
 // Reads a whole schedule file. README.md describes the format.
-import time { Date, YearMonth }
 import unicode
-import ./dating { Cell, Drawing, Rotation, Weeks }
-import ./days
+import ./drawn { read_drawn_grid }
 import ./grids { Grid, Parent, Rank }
 import ./layout { isolated }
-import ./preamble { Preamble, parse_year }
+import ./preamble { Preamble }
 import ./recurring { read_recurrence }
-import ./rows { Heading, check_no_dash }
 import ./source { Line, tidied }
 import ./stays { Recurrence }
 import ./tally { Year }
@@ -180,131 +177,6 @@ fn read_entry(opening: Line, body: [Line], title: Title, preamble: Preamble) -> 
     }
   }
 
-  drawing = read_drawing(opening, body, preamble)
-  grid = if opening.keyword() == "month" {
-    dating.month_grid(drawing, read_month(opening), title.rank)
-  } else {
-    dating.rotating_grid(drawing, read_rotation(opening), title.rank, preamble)
-  }
-
-  Entry { title, line: opening.number, form: :drawn(grid, drawing.first_column) }
-}
-
-// The cell has the number that its text begins with, and the parent whose initial follows that.
-spec fn says(text: Str, cell: Cell, preamble: Preamble) -> Bool {
-  digits = text.bytes.find_where(byte => not byte.is_digit()) else text.size
-  rest = unicode.trim(text[digits..])
-  cell.number == text[..digits].to_int() and match cell.mark {
-    some(:first) => rest == preamble.first.initial
-    some(:second) => rest == preamble.second.initial
-    none => rest is "" | "."
-  }
-}
-
-fn read_drawing(opening: Line, body: [Line], preamble: Preamble) -> Drawing {
-  // Each row is the next week, and each of its cells stays in its column.
-  claim if succeeds {
-    result.cells.size == 7 * (body.size - 1)
-      and Heading.read(body[0]) returns heading
-      and result.first_column == heading.first_column
-      and every week in 0..body.size - 1 {
-        heading.cells_of(body[week + 1]) returns texts and every column in 0..7 {
-          says(texts[column], result.cells[7 * week + column], preamble)
-        }
-      }
-  }
-
-  if body.is_empty() {
-    fail opening.mistake("expected the weekdays on the very next line")
-  }
-
-  heading = Heading.read(body[0])
-  var cells = List<Cell>()
-  for row in body[1..] {
-    check_no_dash(row)
-    heading.check_no_split_cell(row, word => preamble.parent_with(word) is not none)
-    for text in heading.cells_of(row) { cells.push(read_cell(text, row, preamble)) }
-  }
-
-  Drawing { line: opening.number, first_column: heading.first_column, cells }
-}
-
-// A cell is a day number and then an initial, and either can be left out.
-fn read_cell(text: Str, row: Line, preamble: Preamble) -> Cell {
-  claim if succeeds { says(text, result, preamble) }
-
-  digits = text.bytes.find_where(byte => not byte.is_digit()) else text.size
-  initial = unicode.trim(text[digits..])
-  mark = preamble.parent_with(initial)
-  if digits > 2 or (mark is none and initial is not "" | ".") {
-    initials = "{preamble.first.initial} or {preamble.second.initial}"
-    fail row.mistake("can't read \"{text}\": a cell has a day number, {initials}, both, or a dot")
-  }
-
-  Cell { line: row.number, number: text[..digits].to_int(), mark }
-}
-
-fn read_month(line: Line) -> YearMonth {
-  parse_month(line.rest()) else fail line.mistake("expected a month, as in \"month March 2027\"")
-}
-
-fn parse_month(text: Str) -> YearMonth? {
-  (name, year) = text.cut(' ')
-  YearMonth { year: try parse_year(try year), month: try days.parse_month(name) }
-}
-
-// Reads "repeat 2 weeks starting DATE", which may go on with "from DATE" and then "through DATE".
-fn read_rotation(line: Line) -> Rotation {
-  // Wherever one of these words is, the date after it has that meaning.
-  spec said = line.rest().lower_ascii().words().list()
-  claim if succeeds {
-    every at in 1..said.size {
-      date = Date.parse(said[at])
-      (said[at - 1] != "starting" or date == result.start)
-        and (said[at - 1] != "from" or date == result.first_night)
-        and (said[at - 1] != "through" or date == result.last_night)
-    }
-  }
-
-  claim if succeeds {
-    (said.has("from") or result.first_night == result.start)
-      and (said.has("through") or result.last_night == Date { year: 9999, month: 12, day: 31 })
-      and result.start <= result.first_night <= result.last_night
-  }
-
-  text = line.rest().lower_ascii()
-  words = text.words().list()
-  [count, "week" | "weeks", "starting", start_text, ..] = words else fail not_a_rotation(line)
-  number = count.parse_digits(10) else fail not_a_rotation(line)
-  weeks = Weeks.of(number) else fail not_a_rotation(line)
-  start = read_date(start_text, line)
-
-  no_end = Date { year: 9999, month: 12, day: 31 }
-  (first_night, last_night) = match words[4..] {
-    [] => (start, no_end)
-    ["from", first] => (read_date(first, line), no_end)
-    ["through", last] => (start, read_date(last, line))
-    ["from", first, "through", last] => (read_date(first, line), read_date(last, line))
-    else => fail not_a_rotation(line)
-  }
-
-  if first_night < start {
-    fail line.mistake("{first_night} is before the first cell, {start}")
-  }
-
-  if last_night < first_night {
-    fail line.mistake("the last night, {last_night}, is before the first, {first_night}")
-  }
-
-  Rotation { weeks, start, first_night, last_night }
-}
-
-fn not_a_rotation(line: Line) -> source.Mistake {
-  line.mistake(
-    "expected \"repeat N weeks starting DATE\", and optionally \"from DATE\" and \"through DATE\""
-  )
-}
-
-fn read_date(text: Str, line: Line) -> Date {
-  Date.parse(text) else fail line.mistake("\"{text}\" isn't a real date, written as YYYY-MM-DD")
+  (grid, first_column) = read_drawn_grid(opening, body, title.rank, preamble)
+  Entry { title, line: opening.number, form: :drawn(grid, first_column) }
 }

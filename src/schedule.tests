@@ -1,3 +1,4 @@
+import time { Date }
 import ./drafts {
   Almanac, Draft, Drafts, Kind, ModelYear, Name, Priority, Sketch, short_names, write_schedule,
 }
