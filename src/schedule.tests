@@ -1,23 +1,20 @@
 import time { Date }
-import ./drafts {
-  Almanac, Draft, Drafts, Kind, ModelYear, Name, Priority, Sketch, short_names, write_schedule,
-}
+import ./drafts { Almanac, Draft, Drafts, ModelYear, Priority, write_schedule }
 import ./helpers { mistake_in }
 import ./source { Mistake }
 
 // The lines that follow these are numbered from 5.
-const top = "year 2027\nparent M Maria\nparent É Élise\npriority holiday > regular\n"
-const week = "Mo  Tu  We  Th  Fr  Sa  Su\n"
-const february = "[holiday] Ski trip\nmonth February 2027\n" + week  // It has exactly four rows.
+pub const top = "year 2027\nparent M Maria\nparent É Élise\npriority holiday > regular\n"
 
-fn mistake_in_body(body: Str) -> Text { mistake_in(top + body) }
+pub const week = "Mo  Tu  We  Th  Fr  Sa  Su\n"
 
-fn mistake_in_repeat(words: Str) -> Text {
-  mistake_in_body("[regular] Weeks\nrepeat {words}\n{week}M\n")
-}
+// It has exactly four rows.
+pub const february = "[holiday] Ski trip\nmonth February 2027\n" + week
+
+pub fn mistake_in_body(body: Str) -> Text { mistake_in(top + body) }
 
 // The nights from January 31 to February 15, as a grid marks them.
-fn marks_of(entry: Entry) -> Text {
+pub fn marks_of(entry: Entry) -> Text {
   eve = Date { year: 2027, month: 1, day: 31 }.day_number()
   grid = entry.grid_for(2027)
   List
@@ -53,19 +50,6 @@ test "a title can be repeated, and cells can be numbered, marked or empty" {
   }
 }
 
-fn marks_of_repeat(limits: Str) -> Text {
-  grid = "repeat 1 week starting 2027-02-01 {limits}\n{week}M   M   M   M   M   É   É\n"
-  marks_of(Schedule.read("{top}[regular] Weeks\n{grid}").entries[0])
-}
-
-test marks_of_repeat {
-  ""                                   => ".MMMMMÉÉMMMMMÉÉM"
-  "from 2027-02-03"                    => "...MMMÉÉMMMMMÉÉM"
-  "through 2027-02-09"                 => ".MMMMMÉÉMM......"
-  "from 2027-02-03 through 2027-02-09" => "...MMMÉÉMM......"
-  "FROM 2027-02-06 Through 2027-02-06" => "......É........."
-}
-
 test mistake_in_body {
   "[summer] July"                              => `5: "summer" isn't in the priority line`
   "[holiday July"                              => `5: expected a kind and a name, as in "[holiday] Thanksgiving"`
@@ -84,79 +68,12 @@ test mistake_in_body {
   february + "    1M\n.\n.\n."                 => "8: day 1 is in the wrong place: that cell, under Tuesday, is 2027-02-02"
 }
 
-test mistake_in_repeat {
-  "1 week starting 2027-01-04 from 2027-01-04"    => "no mistake"
-  "1 week starting 2027-01-04 through 2027-01-04" => "no mistake"
-  "1 week starting 2027-01-05"                    => "6: 2027-01-05 is a Tuesday, but the first cell is under Monday"
-  "2 weeks starting 2027-01-04"                   => "6: this grid needs 2 rows, one for each week, but has 1 (put a dot in a week that has no marks)"
-  "1 week starting 2027-02-29"                    => `6: "2027-02-29" isn't a real date, written as YYYY-MM-DD`
-  "1 week starting 2027-01-04 from 2027-01-03"    => "6: 2027-01-03 is before the first cell, 2027-01-04"
-  "1 week starting 2027-01-04 through 2027-01-03" => "6: the last night, 2027-01-03, is before the first, 2027-01-04"
-}
-
-fn mistake_in_limits(limits: Str, row: Str) -> Text {
-  mistake_in_body(
-    "[regular] Weeks\nrepeat 1 week starting 2027-07-05 {limits}\nM|T|W|T|F|S|S\n{row}"
-  )
-}
-
-test mistake_in_limits {
-  "through 2027-07-06", "5M|6M|M|8|9.||"                    => "no mistake"
-  "through 2027-07-06", "5M|6M|07 É||||"                    => "8: 7É never counts, since this pattern only runs from 2027-07-05 through 2027-07-06"
-  "from 2027-07-07 through 2027-07-12", "5M|M|7|8|9|10|11"  => "no mistake"
-  "from 2027-07-07 through 2027-07-12", "5M|6M|7|8|9|10|11" => "8: 6M never counts, since this pattern only runs from 2027-07-07 through 2027-07-12"
-  "from 2030-01-07 through 2030-01-07", "5M||||||"          => "no mistake"
-  "from 2030-01-08", "5M||||||"                             => "no mistake"
-  "from 9999-12-28", "5M||||||"                             => "8: 5M never counts, since this pattern only runs from 9999-12-28 through 9999-12-31"
-}
-
-test "a dated mark is a mistake just when it's cut off in every cycle" {
-  almanac = Almanac(2027)
-  sketch = Sketch {
-    shape: :rotation(2, 8, each(0, 1, 13, 14, 20), each(1, 7, 13, 14)),
-    column: 3,
-    style: :spaces,
-    is_numbered: false,
-    motif: [:maria, :david, :dot],
-  }
-
-  place = sketch.placement(almanac)
-  for at in 0..place.cell_count {
-    text = sketch.text(almanac, dated: at).replace("D", "É")
-    found = mistake_in_body("[regular] Weeks\n{text}")
-    if sketch.is_cut_off(place, at) {
-      cell = "{almanac.days[place.start + at].day}{["M", "É"][at % 3]}"
-      expect found.starts_with("{8 + at / 7}: {cell} never counts")
-    } else {
-      expect found == "no mistake"
-    }
-  }
-}
-
-test "a repeat line has a fixed form" {
-  words = each(
-    "",
-    "0 weeks starting 2027-01-04",
-    "18446744073709551615 weeks starting 2027-01-04",
-    "1 day starting 2027-01-04",
-    "1 week starting 2027-01-04 until 2027-06-01",
-  )
-  expect mistake_in_repeat(words).starts_with(`6: expected "repeat N weeks starting DATE"`)
-}
-
 test "an invisible character is neither a blank line nor an empty week" {
   invisible = each("\u{200b}", "\u{feff}")
   expect mistake_in_body("{february}M\n{invisible}\n.\n.")
     == "9: \"{invisible}\" isn't lined up under exactly one weekday"
   expect mistake_in_body("{february}M\n.\n.\n.\n\n{invisible}\n")
     == "13: expected a grid to begin here, with a month, repeat or every line"
-}
-
-test "Hebrew and Arabic initials count in typed order" {
-  (first, second) = each(("\u{5d0}", "\u{5d1}"), ("\u{645}", "\u{62f}"))
-  row = each("M   É   É", "1M  2É  3É")
-  file = "{top}{february}{row}\n.\n.\n.".replace("M ", "{first} ").replace("É", second)
-  expect marks_of(Schedule.read(file).entries[0]) == ".MÉÉ............"
 }
 
 test "only a line that begins with # is a comment" {
@@ -186,48 +103,6 @@ test "untidy typing changes no grid" (
 ) {
   (tidy, _) = write_schedule(Almanac(year), priority, drafts)
   expect forms_in(tidy.lines().map(line => "{untidy(line, how)}\n").join("")) == forms_in(tidy)
-}
-
-test "any number that's one weekday off is a mistake on its row" (
-  year: ModelYear,
-  kind: Kind,
-  name: Name,
-  sketch: Sketch,
-  choice: u8,
-) {
-  almanac = Almanac(year)
-  preamble = Priority { levels: [0, 1, 2, 3] }.top()
-  position = Int(choice) % sketch.placement(almanac).cell_count
-  found = mistake_in("{preamble}[{kind.name}] {name.name}\n{sketch.text(almanac, position)}")
-  expect found.starts_with("{8 + position / 7}: ")
-  expect found.contains("under {short_names[(sketch.column + position) % 7]}")
-}
-
-type Slip = left_out | repeated | commented_out | blank_line_above
-
-// Each of these would move the rows below it by a week, and a grid needn't have numbers to show
-// that.
-test "a slip of a whole row is a mistake" (
-  year: ModelYear,
-  kind: Kind,
-  name: Name,
-  sketch: Sketch,
-  choice: u8,
-  slip: Slip,
-) {
-  draft = Draft { kind, name, form: :drawn(sketch) }
-  (text, line_numbers) = write_schedule(Almanac(year), Priority { levels: [0, 1, 2, 3] }, [draft])
-  var lines: List<Text> = text.lines().map(line => copy line)
-  first_row = line_numbers[0] + 1
-  at = first_row + Int(choice) % (lines.size - first_row)
-  match slip {
-    :left_out => _ = lines.remove(at)
-    :repeated => lines.insert(at, lines[at])
-    :commented_out => lines[at] = "# {lines[at]}"
-    :blank_line_above => lines.insert(at, "")
-  }
-
-  expect Schedule.read(lines.join("\n")) fails Mistake { .. }
 }
 
 test "whichever title is lost, the mistake names its grid and asks for one" (
@@ -363,39 +238,6 @@ test "a dash anywhere in any grid's row is a mistake that says what to write" (
 
   found = mistake_in(lines.join("\n"))
   expect found.starts_with("{at + 1}: ") and found.ends_with("use a dot or mark each night")
-}
-
-// A pattern whose first cell is Monday the 8th, and whose one row is on line 8.
-fn mistake_in_row(heading: Str, row: Str) -> Text {
-  mistake_in_body("[regular] Weeks\nrepeat 1 week starting 2027-02-08\n{heading}\n{row}")
-}
-
-test "wherever it falls, an initial one blank after a number is a mistake, and two blanks aren't" {
-  heading =
-    each("M T W T F S S", "Mo Tu We Th Fr Sa Su", week.trim(), "Mon Tue Wed Thu Fri Sat Sun")
-  blank = each(" ", "\u{a0}", "\u{3000}")
-  initial = each("M", "É")
-  for indent in 0..28 {
-    for number in ["8", "09", "10", "11", "12", "13", "14"] {
-      start = "{" ".repeat(indent)}{number}{blank}"
-      expect mistake_in_row(heading, start + initial).starts_with(
-        "8: \"{number} {initial}\" could be one cell or two, so write {number}{initial},"
-      )
-      expect not mistake_in_row(heading, start + blank + initial).contains("one cell or two")
-    }
-  }
-}
-
-test mistake_in_row {
-  "Mo Tu We Th Fr Sa Su", "8  M  10  É"          => "no mistake"
-  "Mo Tu We Th Fr Sa Su", "8M É   M 11 . 13 14É" => "no mistake"
-  "Mo Tu We Th Fr Sa Su", "8. É"                 => "no mistake"
-  "M|T|W|T|F|S|S", "8 M|9 É|||||"                => "no mistake"
-  "M\tT\tW\tT\tF\tS\tS", "8 M\t9\tÉ\t\t\t\t"     => "no mistake"
-  "M|T|W|T|F|S|S", "8 M"                         => "8: expected 6 bars, as in the heading, but found 0"
-  "M T W T F S S", "8\tM"                        => "8: this row has a tab, but its heading uses spaces"
-  "M T W T F S S", "8 M |"                       => `8: can't read "|": a cell has a day number, M or É, both, or a dot`
-  "M T W T F S S", "8 X"                         => `8: can't read "X": a cell has a day number, M or É, both, or a dot`
 }
 
 table DirectionMark | text: Str {
