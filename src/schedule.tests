@@ -1,5 +1,6 @@
 import time { Date }
 import ./drafts { Almanac, Draft, Drafts, ModelYear, Priority, write_schedule }
+import ./entries { Form, Title }
 import ./helpers { mistake_in }
 import ./source { Mistake }
 

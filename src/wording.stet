@@ -1,7 +1,7 @@
 // The tables and the phrases that both a year's report and a summary of several years print.
+import ./entries { Entry }
 import ./layout { format_table, isolated_pair }
 import ./preamble { Preamble }
-import ./schedule { Entry }
 import ./tally { Totals }
 
 type Percent = Decimal(1)
