@@ -73,14 +73,17 @@ fn read_cell(text: Str, row: Line, preamble: Preamble) -> Cell {
   claim if succeeds { says(text, result, preamble) }
 
   digits = text.bytes.find_where(byte => not byte.is_digit()) else text.size
-  initial = unicode.trim(text[digits..])
-  mark = preamble.parent_with(initial)
-  if digits > 2 or (mark is none and initial is not "" | ".") {
-    initials = "{preamble.first.initial} or {preamble.second.initial}"
-    fail row.mistake("can't read \"{text}\": a cell has a day number, {initials}, both, or a dot")
+  if digits > 2 { fail not_a_cell(text, row, preamble) }
+  mark = preamble.read_mark(unicode.trim(text[digits..])) catch _ {
+    fail not_a_cell(text, row, preamble)
   }
 
   Cell { line: row.number, number: text[..digits].to_int(), mark }
+}
+
+fn not_a_cell(text: Str, row: Line, preamble: Preamble) -> source.Mistake {
+  initials = "{preamble.first.initial} or {preamble.second.initial}"
+  row.mistake("can't read \"{text}\": a cell has a day number, {initials}, both, or a dot")
 }
 
 fn read_year_month(line: Line) -> YearMonth {

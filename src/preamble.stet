@@ -35,6 +35,15 @@ pub fn Preamble.parent_with(self, initial: Str) -> Parent? {
   Parent.all.first_where(parent => @person(parent).initial == initial)
 }
 
+pub data NotAMark {}
+
+// A cell's mark is a parent's initial. A dot, or nothing, leaves the night to other grids.
+pub fn Preamble.read_mark(self, text: Str) -> Parent? {
+  parent = @parent_with(text)
+  if parent is none and text is not "" | "." { fail NotAMark {} }
+  parent
+}
+
 pub fn Preamble.rank_of(self, kind: Str) -> Rank? { @ranks.get(unicode.name_key(kind)) }
 
 spec fn is_priority(line: Line) -> Bool { not line.is_blank() and line.keyword() == "priority" }

@@ -195,8 +195,7 @@ fn read_rows(
 fn read_marks(row: Line, preamble: Preamble) -> Marks {
   var marks = List<Parent?>()
   for cell in unicode.words(row.text)[1..] {
-    mark = preamble.parent_with(cell)
-    if mark is none and cell != "." {
+    mark = preamble.read_mark(cell) catch _ {
       initials = "{preamble.first.initial}, {preamble.second.initial}"
       fail row.mistake(
         "can't read \"{cell}\": a cell here is {initials} or a dot, with no day number"
