@@ -6,7 +6,7 @@ import ./dating { Cell, Drawing, Rotation, Weeks, month_grid, rotating_grid }
 import ./days { parse_month }
 import ./grids { Grid, Rank }
 import ./preamble { Preamble, parse_year }
-import ./rows { Heading, check_no_dash }
+import ./rows { Heading }
 import ./source { Line }
 import ./weekdays { Weekday }
 
@@ -47,7 +47,7 @@ fn read_drawing(opening: Line, body: [Line], preamble: Preamble) -> Drawing {
       and Heading.read(body[0]) returns heading
       and result.first_column == heading.first_column
       and every week in 0..body.size - 1 {
-        heading.cells_of(body[week + 1]) returns texts and every column in 0..7 {
+        heading.cells_of(body[week + 1], preamble) returns texts and every column in 0..7 {
           says(texts[column], result.cells[7 * week + column], preamble)
         }
       }
@@ -60,9 +60,7 @@ fn read_drawing(opening: Line, body: [Line], preamble: Preamble) -> Drawing {
   heading = Heading.read(body[0])
   var cells = List<Cell>()
   for row in body[1..] {
-    check_no_dash(row)
-    heading.check_no_split_cell(row, word => preamble.parent_with(word) is not none)
-    for text in heading.cells_of(row) { cells.push(read_cell(text, row, preamble)) }
+    for text in heading.cells_of(row, preamble) { cells.push(read_cell(text, row, preamble)) }
   }
 
   Drawing { line: opening.number, first_column: heading.first_column, cells }

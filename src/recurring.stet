@@ -1,10 +1,9 @@
 // Reads an `every` line and the rows under it. README.md describes the format.
 import time { Month }
-import unicode
 import ./days { Anchor, NamedDay, Ordinal, Shift, parse_month, parse_weekday }
 import ./grids { Marks, Parent }
 import ./preamble { Preamble, parse_year }
-import ./rows { check_no_dash }
+import ./rows { listed_cells }
 import ./source { Line }
 import ./stays { Recurrence, StayYear, max_monthly_nights, max_nights }
 import ./tally { Year }
@@ -168,7 +167,7 @@ fn read_rows(
 
   var odd: Marks? = none, even: Marks? = none
   for row in rows {
-    check_no_dash(row)
+    cells = listed_cells(row)
     label = row.keyword()
     if label[..] is not "all" | "odd" | "even" {
       fail row.mistake("expected a row that begins with all, odd or even")
@@ -178,7 +177,7 @@ fn read_rows(
       fail row.mistake("a grid has either one all row, or at most one each of odd and even")
     }
 
-    marks = read_marks(row, preamble)
+    marks = read_marks(cells, row, preamble)
     if is_each_month and marks.size > max_monthly_nights {
       fail row.mistake(
         "\"each month\" allows {max_monthly_nights} cells at most, but this row has {marks.size}"
@@ -192,9 +191,9 @@ fn read_rows(
   (odd, even)
 }
 
-fn read_marks(row: Line, preamble: Preamble) -> Marks {
+fn read_marks(cells: [Str], row: Line, preamble: Preamble) -> Marks {
   var marks = List<Parent?>()
-  for cell in unicode.words(row.text)[1..] {
+  for cell in cells {
     mark = preamble.read_mark(cell) catch _ {
       initials = "{preamble.first.initial}, {preamble.second.initial}"
       fail row.mistake(

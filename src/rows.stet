@@ -1,5 +1,7 @@
-// Reads a grid's weekday heading, and finds what each row has under each weekday.
+// Divides a grid's rows into cells. A drawn grid's go by its weekday heading, which is read here
+// too.
 import unicode
+import ./preamble { Preamble }
 import ./source { Line }
 import ./weekdays { Weekday, weekday_at, weekday_name }
 
@@ -10,8 +12,8 @@ pub type Heading { pub readonly first_column: Weekday, layout: Layout }
 // `margin` counts the empty fields before the first weekday, as when a line begins with a bar.
 type Layout = aligned(List<Word>) | divided(divider: Ascii, margin: Size, field_count: Size)
 
-// A word, and the columns that it takes up on screen.
-data Word { text: Text, left: Int, right: Int }
+// A word, and the columns that it takes up on screen. A wide blank counts once in `blanks_before`.
+data Word { text: Text, left: Int, right: Int, blanks_before: Int }
 
 // The seven titles each begin the name of a weekday, in order from `first`.
 spec fn names_the_week(titles: [Text], first: Weekday) -> Bool {
@@ -40,6 +42,16 @@ spec fn are_placed(words: [Word], titles: [Word], cells: [Text]) -> Bool {
     and every column, cell in cells {
       cell == "" or any word in words { is_only_under(word, titles, column) and cell == word.text }
     }
+}
+
+// A bare day number has a bare initial just one blank after it.
+spec fn has_split_cell(words: [Word], preamble: Preamble) -> Bool {
+  any at in 1..words.size {
+    words[at - 1].text.size <= 2
+      and words[at - 1].text.parse_digits(10) is not none
+      and words[at].blanks_before == 1
+      and (words[at].text == preamble.first.initial or words[at].text == preamble.second.initial)
+  }
 }
 
 // The cells are the fields in the weekdays' places, and the row has nothing else.
@@ -106,31 +118,8 @@ fn not_a_heading(line: Line) -> source.Mistake {
   line.mistake("expected the seven weekdays in order, as in \"Sun Mon Tue Wed Thu Fri Sat\"")
 }
 
-// "24D - - 27D" would look like four nights and mark two. This goes for an `every` grid's rows too.
-pub fn check_no_dash(row: Line) {
-  if row.text.chars.any(char => char == '\u{2212}' or unicode.category(char) == :dash_punctuation) {
-    fail row.mistake("a dash can't be told from a range, so use a dot or mark each night")
-  }
-}
-
-// Between bars "24 D" is one cell, but lined up with spaces, its D can fall under the next weekday.
-pub fn Heading.check_no_split_cell(self, row: Line, is_initial: fn(Str) -> Bool) {
-  if @layout is not :aligned(_) or row.text.has('|') or row.text.has('\t') { return }
-
-  // Two blanks in a row have an empty part between them.
-  parts = unicode.split_where(row.text, char => char.is_space())
-  for at in 1..parts.size {
-    (number, initial) = (parts[at - 1], parts[at])
-    if number.size <= 2 and number.parse_digits(10) is not none and is_initial(initial) {
-      fail row.mistake(
-        "\"{number} {initial}\" could be one cell or two, so write {number}{initial}, or give the initial its own day number"
-      )
-    }
-  }
-}
-
 // The text under each of the seven weekdays, which is empty where there's none.
-pub fn Heading.cells_of(self, row: Line) -> List<Text> {
+pub fn Heading.cells_of(self, row: Line, preamble: Preamble) -> List<Text> {
   claim if succeeds { result.size == 7 }
   claim if succeeds {
     match @layout {
@@ -140,19 +129,35 @@ pub fn Heading.cells_of(self, row: Line) -> List<Text> {
     }
   }
 
+  check_no_dash(row)
   match @layout {
-    :aligned(titles) => aligned_cells(row, titles)
+    :aligned(titles) => aligned_cells(row, titles, preamble)
     :divided(divider, margin, field_count) => divided_cells(row, divider, margin, field_count)
   }
 }
 
-fn aligned_cells(row: Line, titles: [Word]) -> List<Text> {
+// The cells of an `every` grid's row, which come after its all, odd or even.
+pub fn listed_cells(row: Line) -> List<Str> {
+  check_no_dash(row)
+  copy unicode.words(row.text)[1..]
+}
+
+// "24D - - 27D" would look like four nights and mark two.
+fn check_no_dash(row: Line) {
+  if row.text.chars.any(char => char == '\u{2212}' or unicode.category(char) == :dash_punctuation) {
+    fail row.mistake("a dash can't be told from a range, so use a dot or mark each night")
+  }
+}
+
+fn aligned_cells(row: Line, titles: [Word], preamble: Preamble) -> List<Text> {
   spec words = words_of(row.text)
   claim if succeeds { are_placed(words, titles, result) }
 
-  // A row is accepted just when each word has one title to itself, so nothing is ever guessed.
+  // A row is accepted just when each word is a whole cell with one title to itself, so nothing is
+  // ever guessed.
   claim succeeds
     == (not row.text.has('\t')
+      and (row.text.has('|') or not has_split_cell(words, preamble))
       and (every word in words {
         any column in 0..titles.size { is_only_under(word, titles, column) }
       })
@@ -169,8 +174,14 @@ fn aligned_cells(row: Line, titles: [Word]) -> List<Text> {
     fail row.mistake("this row has a tab, but its heading uses spaces")
   }
 
+  typed = words_of(row.text)
+
+  // A row with a bar was meant to be divided, where "24 D" is right. Its bar is the mistake, and
+  // no cell can have one.
+  if not row.text.has('|') { check_no_split_cell(row, typed, preamble) }
+
   var cells: List<Text> = List.filled(titles.size, "")
-  for word in words_of(row.text) {
+  for word in typed {
     column = column_above(titles, word)
       else fail row.mistake("\"{word.text}\" isn't lined up under exactly one weekday")
     if not cells[column].is_empty() {
@@ -183,6 +194,23 @@ fn aligned_cells(row: Line, titles: [Word]) -> List<Text> {
   }
 
   cells
+}
+
+// Between bars "24 D" is one cell, but lined up with spaces, its D can fall under the next weekday.
+fn check_no_split_cell(row: Line, words: [Word], preamble: Preamble) {
+  claim fails == has_split_cell(words, preamble)
+
+  for at in 1..words.size {
+    (number, initial) = (words[at - 1].text[..], words[at].text[..])
+    is_day_number = number.size <= 2 and number.parse_digits(10) is not none
+    if is_day_number
+        and words[at].blanks_before == 1
+        and preamble.parent_with(initial) is not none {
+      fail row.mistake(
+        "\"{number} {initial}\" could be one cell or two, so write {number}{initial}, or give the initial its own day number"
+      )
+    }
+  }
 }
 
 fn Word.overlaps(self, other: Word) -> Bool { @left < other.right and other.left < @right }
@@ -228,17 +256,20 @@ fn fields_of(text: Str, divider: Ascii) -> List<Text> {
 fn words_of(text: Str) -> List<Word> {
   claim every word in result { word.text != "" }
 
-  var words = List<Word>(), column = 0, is_in_word = false
+  var words = List<Word>(), column = 0, blanks = 0
   for char in text.chars {
     left = column
     column += unicode.char_width(char)
     if char.is_space() {
-      is_in_word = false
+      blanks += 1
       continue
     }
 
-    if not is_in_word { words.push(Word { text: "", left, right: left }) }
-    is_in_word = true
+    if blanks > 0 or words.is_empty() {
+      words.push(Word { text: "", left, right: left, blanks_before: blanks })
+    }
+
+    blanks = 0
     edit word = words[words.size - 1]
     word.text.push_char(char)
     word.right = column

@@ -1,3 +1,4 @@
+import ./helpers { parents }
 import ./source { Mistake }
 
 fn first_column_of(heading: Str) -> Int {
@@ -6,7 +7,9 @@ fn first_column_of(heading: Str) -> Int {
 
 // The row's cells, joined by commas.
 fn cells_under(heading: Str, row: Str) -> Text {
-  Heading.read(Line { number: 1, text: heading }).cells_of(Line { number: 2, text: row }).join(",")
+  Heading.read(Line { number: 1, text: heading })
+    .cells_of(Line { number: 2, text: row }, parents())
+    .join(",")
 }
 
 fn mistake_under(heading: Str, row: Str) -> Text {
@@ -65,11 +68,18 @@ table Glyph       | text: Str  | width: Int {
 
 // The proofs take a word's columns from `words_of`, so this is what checks them.
 test "a word takes up the columns that it does on screen" (glyphs: List<Glyph>) {
-  var expected = List<Word>(), left = 0
+  var expected = List<Word>(), left = 0, blanks_before = 0
   for run in glyphs.chunks_by(glyph => glyph.name.ends_with("space")) {
     right = left + run.sum(glyph => glyph.width)
     if run[0].name.ends_with("letter") {
-      expected.push(Word { text: run.map(glyph => glyph.text).join(""), left, right })
+      expected.push(Word {
+        text: run.map(glyph => glyph.text).join(""),
+        left,
+        right,
+        blanks_before,
+      })
+    } else {
+      blanks_before = run.size
     }
 
     left = right
