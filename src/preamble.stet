@@ -2,7 +2,7 @@
 // who has the children at all other times.
 import unicode
 import ./grids { Parent, Rank }
-import ./source { Line, Mistake, tidied }
+import ./source { Line, Mistake, without_direction_marks_or_controls }
 import ./tally { Year }
 
 pub data Person { initial: Text, name: Text }
@@ -73,7 +73,9 @@ spec fn has_kind(kinds: [Str], key: Str) -> Bool {
 pub fn Preamble.read(lines: [Line]) -> Preamble {
   claim if succeeds {
     every line in lines {
-      if is_priority(line) { states_ranks(tidied(line.rest()), result.ranks) }
+      if is_priority(line) {
+        states_ranks(without_direction_marks_or_controls(line.rest()), result.ranks)
+      }
     }
   }
 
@@ -106,7 +108,8 @@ pub fn Preamble.read(lines: [Line]) -> Preamble {
   for at, line in lines {
     invariant every earlier in lines[..at] {
       if is_priority(earlier) {
-        ranks is some(given) and states_ranks(tidied(earlier.rest()), given)
+        ranks is some(given)
+          and states_ranks(without_direction_marks_or_controls(earlier.rest()), given)
       }
     }
 
@@ -187,7 +190,7 @@ fn read_person(line: Line, earlier: [Person]) -> Person {
 
   rest = line.rest()
   (initial, some(typed_name)) = rest.cut(' ') else fail not_a_parent(line)
-  name = tidied(typed_name)
+  name = without_direction_marks_or_controls(typed_name)
   if initial.char_count() != 1 or not initial.chars.all(unicode.is_letter) or name.is_empty() {
     fail not_a_parent(line)
   }
@@ -210,11 +213,13 @@ fn not_a_parent(line: Line) -> Mistake {
 }
 
 fn read_ranks(line: Line) -> Map<Text, Rank> {
-  claim if succeeds { states_ranks(tidied(line.rest()), result) }
+  claim if succeeds {
+    states_ranks(without_direction_marks_or_controls(line.rest()), result)
+  }
 
   check_no_comment(line)
   var ranks = Map<Text, Rank>()
-  order = tidied(line.rest())
+  order = without_direction_marks_or_controls(line.rest())
   places = order.split('>').list()
   for rank, equals in places {
     invariant every higher in 0..rank {

@@ -5,12 +5,12 @@ import ./preamble { Preamble }
 import ./source { Line }
 import ./weekdays { Weekday, weekday_at, weekday_name }
 
-pub type Heading { pub readonly first_column: Weekday, layout: Layout }
-  claim if @layout is :aligned(titles) { titles.size == 7 }
+pub type Heading { pub readonly first_column: Weekday, columns: Columns }
+  claim if @columns is :aligned(titles) { titles.size == 7 }
 
 // Rows are either lined up under the heading with spaces, or divided as it is by bars or tabs.
 // `margin` counts the empty fields before the first weekday, as when a line begins with a bar.
-type Layout = aligned(List<Word>) | divided(divider: Ascii, margin: Size, field_count: Size)
+type Columns = aligned(List<Word>) | divided(divider: Ascii, margin: Size, field_count: Size)
 
 // A word, and the columns that it takes up on screen. A wide blank counts once in `blanks_before`.
 data Word { text: Text, left: Int, right: Int, blanks_before: Int }
@@ -63,7 +63,7 @@ spec fn are_fields(fields: [Text], margin: Int, field_count: Int, cells: [Text])
 pub fn Heading.read(line: Line) -> Heading {
   // The places that rows are matched against are those of the weekdays' names.
   claim if succeeds {
-    match result.layout {
+    match result.columns {
       :aligned(titles) => titles == words_of(line.text)
         and names_the_week(titles.map(title => title.text), result.first_column)
       :divided(divider, margin, field_count) => {
@@ -78,7 +78,7 @@ pub fn Heading.read(line: Line) -> Heading {
   if not line.text.has('|') and not line.text.has('\t') {
     words = words_of(line.text)
     first_column = first_weekday(line, words.map(word => word.text))
-    return Heading { first_column, layout: :aligned(words) }
+    return Heading { first_column, columns: :aligned(words) }
   }
 
   divider: Ascii = if line.text.has('|') { '|' } else { '\t' }
@@ -87,7 +87,7 @@ pub fn Heading.read(line: Line) -> Heading {
   last = fields.find_last_where(field => not field.is_empty()) else panic("one was just found")
   Heading {
     first_column: first_weekday(line, fields[margin..last + 1]),
-    layout: :divided(divider, margin, fields.size),
+    columns: :divided(divider, margin, fields.size),
   }
 }
 
@@ -122,7 +122,7 @@ fn not_a_heading(line: Line) -> source.Mistake {
 pub fn Heading.cells_of(self, row: Line, preamble: Preamble) -> List<Text> {
   claim if succeeds { result.size == 7 }
   claim if succeeds {
-    match @layout {
+    match @columns {
       :aligned(titles) => are_placed(words_of(row.text), titles, result)
       :divided(divider, margin, field_count) =>
         are_fields(fields_of(row.text, divider), margin, field_count, result)
@@ -130,7 +130,7 @@ pub fn Heading.cells_of(self, row: Line, preamble: Preamble) -> List<Text> {
   }
 
   check_no_dash(row)
-  match @layout {
+  match @columns {
     :aligned(titles) => aligned_cells(row, titles, preamble)
     :divided(divider, margin, field_count) => divided_cells(row, divider, margin, field_count)
   }

@@ -4,7 +4,7 @@ import ./drawn { read_drawn_grid }
 import ./entries { Entry, Title, has_title_rank }
 import ./preamble { Preamble }
 import ./recurring { read_recurrence }
-import ./source { Line, tidied }
+import ./source { Line, without_direction_marks_or_controls }
 
 // The grid has the rank that the priority line gives to the kind in its title.
 pub spec fn is_ranked(entry: Entry, preamble: Preamble) -> Bool {
@@ -92,7 +92,7 @@ fn read_title(line: Line, preamble: Preamble) -> Title {
     preamble.ranks.get(unicode.name_key(result.kind)) == result.rank
   }
 
-  text = tidied(line.text)
+  text = without_direction_marks_or_controls(line.text)
   (kind, some(name)) = text.trim_prefix("[").cut(']') else fail not_a_title(line)
   if name.is_blank() { fail not_a_title(line) }
   rank =

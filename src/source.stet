@@ -60,7 +60,7 @@ pub fn Line.rest(self) -> Text {
 
 // Kinds and names go through this before they're compared or printed. It drops the invisible
 // direction marks of pasted Hebrew and Arabic, and replaces whatever else is unsafe to print.
-pub fn tidied(typed: Str) -> Text {
+pub fn without_direction_marks_or_controls(typed: Str) -> Text {
   visible = unicode.split_where(typed, char => char is '\u{200e}' | '\u{200f}' | '\u{61c}').join("")
 
   // A mark may have stood between two blanks, or between a letter and its accent.
