@@ -1,10 +1,10 @@
 // Draws a year as twelve month grids, two across.
 import time
 import unicode
+import ./dates { Weekday, column_of, weekday_at, weekday_name }
 import ./layout { isolated }
 import ./preamble { Person, Preamble }
 import ./tally { Night }
-import ./weekdays { Weekday, column_of, weekday_at, weekday_name }
 
 // Room for a day number and an initial, even a double-width one, and a space.
 const cell_width = 5

@@ -1,7 +1,8 @@
+import ./dates { Year }
 import ./grids { Grid }
 import ./helpers { parents }
 import ./schedule { Schedule }
-import ./tally { Year, nights_of }
+import ./tally { nights_of }
 
 // Maria, David and nobody take turns, from the first night of the year.
 fn turns(year: Year) -> List<Night> {

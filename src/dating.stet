@@ -1,9 +1,9 @@
 // Dates each cell of a grid from its position, and checks the day numbers that are printed in it.
 import time { Date, DayNumber, YearMonth }
+import ./dates { Weekday, column_of, weekday_at, weekday_name }
 import ./grids { Grid, Parent, Rank }
 import ./preamble { Preamble }
 import ./source { Mistake }
-import ./weekdays { Weekday, column_of, weekday_at, weekday_name }
 
 const last_day = 2_932_896  // The day number of 9999-12-31, the last date there is.
 

@@ -1,6 +1,6 @@
 // The days that an order names, such as the Friday before Easter, and where each falls in a year.
 import time { Date, Month }
-import ./weekdays { Weekday, weekday_name }
+import ./dates { Weekday }
 
 // Stays cross New Year, so the years just outside the calendar's 1 to 9999 have their days too.
 pub type AnyYear = Int where -1 <= it <= 10_001
@@ -130,21 +130,4 @@ fn month_start(year: AnyYear, month: Month) -> Int {
   claim new_year(year) <= result and result + time.days_in_month(year, month) <= new_year(year + 1)
 
   Date { year: year.floor_mod(400), month, day: 1 }.day_number() + year.floor_div(400) * 146_097
-}
-
-pub fn parse_month(word: Str) -> Month? {
-  1 + try time.month_names.find_where(name => spells(word, name))
-}
-
-pub fn parse_weekday(word: Str) -> Weekday? {
-  for weekday in 1..=7 {
-    if spells(word, weekday_name(weekday)) { return weekday }
-  }
-
-  none
-}
-
-// A name may be in any case, and cut to three letters.
-fn spells(word: Str, name: Str) -> Bool {
-  word.size >= 3 and name.lower_ascii().starts_with(word.lower_ascii())
 }

@@ -2,13 +2,12 @@
 // format.
 import time { Date, YearMonth }
 import unicode
+import ./dates { Weekday, parse_month, parse_year }
 import ./dating { Cell, Drawing, Rotation, Weeks, month_grid, rotating_grid }
-import ./days { parse_month }
 import ./grids { Grid, Rank }
-import ./preamble { Preamble, parse_year }
+import ./preamble { Preamble }
 import ./rows { Heading }
 import ./source { Line }
-import ./weekdays { Weekday }
 
 // Gives the grid, and the weekday that its heading begins with.
 pub fn read_drawn_grid(

@@ -1,9 +1,8 @@
 // One of a schedule's grids, of either form, with its title.
+import ./dates { Weekday, Year }
 import ./grids { Grid, Rank }
 import ./layout { isolated }
 import ./stays { Recurrence }
-import ./tally { Year }
-import ./weekdays { Weekday }
 
 // A grid, and how to show a reader which one it is.
 pub data Entry { title: Title, line: Int, form: Form }

@@ -3,11 +3,10 @@ import cli
 import io
 import system
 import unix { Stderr }
-import ./preamble { parse_year }
+import ./dates { Year, parse_year }
 import ./report { Report }
 import ./schedule { Schedule }
 import ./summary { Summary, is_in_range, max_years_after }
-import ./tally { Year }
 
 const exit_unresolved: u8 = 1
 const exit_bad_input: u8 = 2

@@ -1,9 +1,9 @@
 // Reads the lines at the top of a schedule, which give the year, the parents, the priorities and
 // who has the children at all other times.
 import unicode
+import ./dates { Year, parse_year }
 import ./grids { Parent, Rank }
 import ./source { Line, Mistake, without_direction_marks_or_controls }
-import ./tally { Year }
 
 pub data Person { initial: Text, name: Text }
 
@@ -165,12 +165,6 @@ fn read_otherwise(line: Line, preamble: Preamble) -> Otherwise {
 
 fn lacks(what: Str) -> Mistake {
   Mistake { line: none, message: "the schedule needs {what} before its first title" }
-}
-
-// All four digits are needed, so that 27 isn't taken for a year of the first century.
-pub fn parse_year(text: Str) -> Year? {
-  if text.size != 4 { return none }
-  Year.of(try text.parse_digits(10))
 }
 
 // A comment would pass for part of a name or a kind.

@@ -1,13 +1,12 @@
 // Reads an `every` line and the rows under it. README.md describes the format.
 import time { Month }
-import ./days { Anchor, NamedDay, Ordinal, Shift, parse_month, parse_weekday }
+import ./dates { Weekday, Year, parse_month, parse_weekday, parse_year }
+import ./days { Anchor, NamedDay, Ordinal, Shift }
 import ./grids { Marks, Parent }
-import ./preamble { Preamble, parse_year }
+import ./preamble { Preamble }
 import ./rows { listed_cells }
 import ./source { Line }
 import ./stays { Recurrence, StayYear, max_monthly_nights, max_nights }
-import ./tally { Year }
-import ./weekdays { Weekday }
 
 pub fn read_recurrence(opening: Line, rows: [Line], preamble: Preamble) -> Recurrence {
   claim if succeeds {

@@ -1,9 +1,10 @@
+import ./dates { Year }
 import ./drafts { ModelDay, ModelParent, ModelYear }
 import ./helpers { mistake_in }
 import ./orders { Day, Offset, Order }
 import ./samples { top }
 import ./schedule { Schedule }
-import ./tally { Year, nights_of }
+import ./tally { nights_of }
 
 // The start of a schedule, as far as the first word of its `every` line, which is line 6.
 const opening = top + "[holiday] Visit\nevery "

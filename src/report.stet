@@ -1,11 +1,11 @@
 // Writes out a year for people to read.
 import time { Date }
+import ./dates { Year, weekday_name }
 import ./grids { Grid, Parent }
 import ./layout { format_table, isolated }
 import ./nights { top_grids }
 import ./schedule { Schedule }
-import ./tally { Night, Totals, Year, handovers_of, nights_of, opening_parent, totals_of }
-import ./weekdays { weekday_name }
+import ./tally { Night, Totals, handovers_of, nights_of, opening_parent, totals_of }
 import ./wording {
   marks_no_night_of, overnights_table, share_row, totals_row, unresolved_list, warning,
 }

@@ -1,9 +1,9 @@
 // Divides a grid's rows into cells. A drawn grid's go by its weekday heading, which is read here
 // too.
 import unicode
+import ./dates { Weekday, weekday_at, weekday_name }
 import ./preamble { Preamble }
 import ./source { Line }
-import ./weekdays { Weekday, weekday_at, weekday_name }
 
 pub type Heading { pub readonly first_column: Weekday, columns: Columns }
   claim if @columns is :aligned(titles) { titles.size == 7 }

@@ -1,11 +1,11 @@
 // A whole schedule: the lines at its top, and its grids. README.md describes the file's format.
 import unicode
+import ./dates { Year }
 import ./entries { Entry }
 import ./grids { Grid, Parent }
 import ./preamble { Preamble }
 import ./sections { above_first_title, has_own_title, is_ranked, read_sections }
 import ./source
-import ./tally { Year }
 
 pub data Schedule { preamble: Preamble, entries: List<Entry> }
 

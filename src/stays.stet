@@ -1,8 +1,8 @@
 // Works out the stays of an `every` grid, and draws those that touch a year.
 import time { Date, DayNumber }
+import ./dates { Year }
 import ./days { AnyYear, NamedDay, new_year, weeks_are_apart, years_are_apart }
 import ./grids { Grid, Marks, Parent, Rank }
-import ./tally { Year }
 
 pub const max_nights = 180
 pub const max_monthly_nights = 7

@@ -1,8 +1,9 @@
 // Adds up several years, for --through. Each year's numbers come from that year's own report.
 import unicode
+import ./dates { Year }
 import ./report { Report }
 import ./schedule { Schedule }
-import ./tally { Totals, Year }
+import ./tally { Totals }
 import ./wording { overnights_table, share_row, totals_row, unresolved_list, warning }
 
 pub const max_years_after = 30

@@ -1,10 +1,8 @@
 // Works out a whole year: its nights, their totals and the handovers between them.
 import time { Date }
+import ./dates { Year }
 import ./grids { Grid, Parent }
 import ./nights { Outcome, decide }
-
-// The year 0 is left out, since the night before it has no date.
-pub type Year = Int where 1 <= it <= 9999
 
 // A night has the date of its evening.
 pub data Night { date: Date, outcome: Outcome }
