@@ -1,4 +1,4 @@
-import ./dates { Year }
+import ./dates { Year, december_31, january_1, sunday }
 import ./grids { Grid }
 import ./helpers { parents }
 import ./schedule { Schedule }
@@ -6,8 +6,8 @@ import ./tally { nights_of }
 
 // Maria, David and nobody take turns, from the first night of the year.
 fn turns(year: Year) -> List<Night> {
-  start = time.Date { year, month: 1, day: 1 }.day_number()
-  last_night = time.Date { year, month: 12, day: 31 }.day_number()
+  start = january_1(year).day_number()
+  last_night = december_31(year).day_number()
   nights_of(
     [Grid { rank: 0, start, marks: [:first, :second, none], first_night: start, last_night }],
     none,
@@ -16,7 +16,7 @@ fn turns(year: Year) -> List<Night> {
 }
 
 test "months are drawn in pairs, with each night under its weekday" {
-  expect draw(turns(2027), parents(), 7).starts_with("""
+  expect draw(turns(2027), parents(), sunday).starts_with("""
     M = Maria, D = David, ? = unresolved
 
     January 2027                          February 2027
@@ -34,8 +34,8 @@ test "months are drawn in pairs, with each night under its weekday" {
 
 test "a wide or accented initial doesn't move the month beside it" {
   (initial, same_width) = each(("王", "XX"), ("É", "X"))
-  expect draw(turns(2027), parents(initial), 7).replace(initial, same_width)
-    == draw(turns(2027), parents(same_width), 7)
+  expect draw(turns(2027), parents(initial), sunday).replace(initial, same_width)
+    == draw(turns(2027), parents(same_width), sunday)
 }
 
 test "a drawn month reads back as the same nights" (

@@ -1,5 +1,5 @@
 // Facts of the calendar: its years, months and weekdays, and how each is written.
-import time { Month }
+import time { Date, DayNumber, Month }
 
 // The year 0 is left out, since the night before it has no date.
 pub type Year = Int where 1 <= it <= 9999
@@ -10,12 +10,24 @@ pub fn parse_year(text: Str) -> Year? {
   Year.of(try text.parse_digits(10))
 }
 
+// Claims about these dates spell them out again, so that a slip here can't hide in both.
+pub fn january_1(year: Year) -> Date { Date { year, month: 1, day: 1 } }
+
+pub fn december_31(year: Year) -> Date { Date { year, month: 12, day: 31 } }
+
+pub fn night_before(year: Year) -> DayNumber { january_1(year).day_number() - 1 }
+
+// The last date there is.
+pub const last_date = december_31(9999)
+
 pub fn parse_month(word: Str) -> Month? {
   1 + try time.month_names.find_where(name => spells(word, name))
 }
 
 // Monday is 1, as in `time.Date.weekday`.
 pub type Weekday = Int where 1 <= it <= 7
+
+pub const sunday: Weekday = 7
 
 const weekday_names: [Str; 7] = [
   "Monday", "Tuesday", "Wednesday", "Thursday", "Friday", "Saturday", "Sunday",

@@ -1,11 +1,9 @@
 // Dates each cell of a grid from its position, and checks the day numbers that are printed in it.
 import time { Date, DayNumber, YearMonth }
-import ./dates { Weekday, column_of, weekday_at, weekday_name }
+import ./dates { Weekday, column_of, last_date, weekday_at, weekday_name }
 import ./grids { Grid, Parent, Rank }
 import ./preamble { Preamble }
 import ./source { Mistake }
-
-const last_day = 2_932_896  // The day number of 9999-12-31, the last date there is.
 
 pub data Cell { line: Int, number: Int?, mark: Parent? }
 
@@ -21,7 +19,7 @@ pub type Weeks = Int where it >= 1
 spec fn numbers_match(cells: [Cell], start: Int) -> Bool {
   every at, cell in cells {
     if cell.number is some(number) {
-      start + at <= last_day and time.date_of_epoch_day(start + at).day == number
+      start + at <= last_date.day_number() and time.date_of_epoch_day(start + at).day == number
     }
   }
 }
@@ -72,7 +70,9 @@ pub fn month_grid(drawing: Drawing, month: YearMonth, rank: Rank) -> Grid {
   // No mark is lost, moved or made up.
   claim if succeeds {
     every at, cell in drawing.cells {
-      if result.start + at <= last_day { result.mark_on(result.start + at) == cell.mark }
+      if result.start + at <= last_date.day_number() {
+        result.mark_on(result.start + at) == cell.mark
+      }
     }
   }
 

@@ -1,6 +1,6 @@
 // The days that an order names, such as the Friday before Easter, and where each falls in a year.
 import time { Date, Month }
-import ./dates { Weekday }
+import ./dates { Weekday, sunday }
 
 // Stays cross New Year, so the years just outside the calendar's 1 to 9999 have their days too.
 pub type AnyYear = Int where -1 <= it <= 10_001
@@ -109,7 +109,7 @@ fn easter(year: AnyYear) -> Int {
   if moon == 29 or (moon == 28 and lunar_year > 10) { moon -= 1 }
 
   march_21 = month_start(year, 3) + 20
-  on_or_after(march_21 + moon + 1, 7)
+  on_or_after(march_21 + moon + 1, sunday)
 }
 
 fn on_or_after(day: Int, weekday: Weekday) -> Int {

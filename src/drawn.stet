@@ -2,7 +2,7 @@
 // format.
 import time { Date, YearMonth }
 import unicode
-import ./dates { Weekday, parse_month, parse_year }
+import ./dates { Weekday, last_date, parse_month, parse_year }
 import ./dating { Cell, Drawing, Rotation, Weeks, month_grid, rotating_grid }
 import ./grids { Grid, Rank }
 import ./preamble { Preamble }
@@ -119,10 +119,9 @@ fn read_rotation(line: Line) -> Rotation {
   weeks = Weeks.of(number) else fail not_a_rotation(line)
   start = read_full_date(start_text, line)
 
-  no_end = Date { year: 9999, month: 12, day: 31 }
   (first_night, last_night) = match words[4..] {
-    [] => (start, no_end)
-    ["from", first] => (read_full_date(first, line), no_end)
+    [] => (start, last_date)
+    ["from", first] => (read_full_date(first, line), last_date)
     ["through", last] => (start, read_full_date(last, line))
     ["from", first, "through", last] => (read_full_date(first, line), read_full_date(last, line))
     else => fail not_a_rotation(line)

@@ -1,6 +1,6 @@
 // Writes out a year for people to read.
 import time { Date }
-import ./dates { Year, weekday_name }
+import ./dates { Year, january_1, sunday, weekday_name }
 import ./grids { Grid, Parent }
 import ./layout { format_table, isolated }
 import ./nights { top_grids }
@@ -44,7 +44,7 @@ pub fn Report.text(self) -> Text {
   }
 
   // Weeks begin on the same day as in the first grid that has a heading, or else on Sunday.
-  first_column = @schedule.entries.filter_map(entry => entry.first_column()).first() else 7
+  first_column = @schedule.entries.filter_map(entry => entry.first_column()).first() else sunday
   [
     "Parenting calendar for {@year}\n{calendar.draw(@nights, @schedule.preamble, first_column)}",
     @overnights(),
@@ -170,7 +170,7 @@ pub fn Report.is_marked_by(self, at: Size) -> Bool {
 
   // --through asks this of each grid in each year, and most drawn grids are for another year.
   grid = @layers[at]
-  new_year = Date { year: @year, month: 1, day: 1 }.day_number()
+  new_year = january_1(@year).day_number()
   for day in max(new_year, grid.first_night)..min(new_year + @nights.size, grid.last_night + 1) {
     if grid.mark_on(day) is not none { return true }
   }

@@ -1,6 +1,6 @@
 // Works out the stays of an `every` grid, and draws those that touch a year.
 import time { Date, DayNumber }
-import ./dates { Year }
+import ./dates { Year, december_31, night_before }
 import ./days { AnyYear, NamedDay, new_year, weeks_are_apart, years_are_apart }
 import ./grids { Grid, Marks, Parent, Rank }
 
@@ -263,8 +263,8 @@ pub fn Recurrence.draw(self, year: Year, rank: Rank) -> Grid {
     }
   }
 
-  eve = Date { year: year - 1, month: 12, day: 31 }.day_number()
-  last_night = Date { year, month: 12, day: 31 }.day_number()
+  eve = night_before(year)
+  last_night = december_31(year).day_number()
   stays = @stays_around(year)
   prove every a in stays {
     every b in stays { are_apart(a, b) }

@@ -1,6 +1,6 @@
 // Works out a whole year: its nights, their totals and the handovers between them.
 import time { Date }
-import ./dates { Year }
+import ./dates { Year, december_31, january_1, night_before }
 import ./grids { Grid, Parent }
 import ./nights { Outcome, decide }
 
@@ -13,10 +13,6 @@ pub fn nights_of(layers: [Grid], otherwise: Parent?, year: Year) -> List<Night> 
 
   // They are that year's dates, in order and each just once.
   claim every night in result { night.date.year == year }
-  claim every at in 1..result.size {
-    result[at].date.day_number() == result[at - 1].date.day_number() + 1
-  }
-
   claim every at, night in result {
     night.date.day_number() == Date { year, month: 1, day: 1 }.day_number() + at
   }
@@ -25,7 +21,7 @@ pub fn nights_of(layers: [Grid], otherwise: Parent?, year: Year) -> List<Night> 
     night.outcome == decide(layers, otherwise, night.date.day_number())
   }
 
-  dates = Date { year, month: 1, day: 1 }.through(Date { year, month: 12, day: 31 })
+  dates = january_1(year).through(december_31(year))
   dates.map(date => Night { date, outcome: decide(layers, otherwise, date.day_number()) })
 }
 
@@ -66,11 +62,11 @@ pub fn opening_parent(layers: [Grid], otherwise: Parent?, year: Year) -> Parent?
     result == decide(layers, otherwise, new_year).parent()
   }
 
-  eve = decide(layers, otherwise, Date { year: year - 1, month: 12, day: 31 }.day_number())
+  eve = decide(layers, otherwise, night_before(year))
 
   // A schedule that begins with the year doesn't begin with a handover.
   if eve == :unmarked {
-    return decide(layers, otherwise, Date { year, month: 1, day: 1 }.day_number()).parent()
+    return decide(layers, otherwise, january_1(year).day_number()).parent()
   }
 
   eve.parent()
@@ -123,7 +119,7 @@ pub proof fn every_move_is_listed(
 
   nights = nights_of(layers, otherwise, year)
   opening = opening_parent(layers, otherwise, year)
-  at = date.day_number() - Date { year, month: 1, day: 1 }.day_number()
+  at = date.day_number() - january_1(year).day_number()
 
   prove handover_at(opening, nights, at) == Handover { date, from, to }
   prove range_list(0, nights.size).map(index => handover_at(opening, nights, index))[at]
