@@ -32,10 +32,25 @@ pub fn Grid.mark_on(self, day: DayNumber) -> Parent? {
   claim if day < @first_night or day > @last_night { result is none }
 
   if not (@first_night <= day <= @last_night) { return none }
+  @marks[(day - @start).floor_mod(@marks.size)]
+}
 
-  // Only a pattern goes past its first cycle, so the other grids are spared a division.
-  offset = day - @start
-  @marks[if 0 <= offset < @marks.size { offset } else { offset.floor_mod(@marks.size) }]
+// Whether it marks a night from `from` through `to`. --through asks this of each grid in each year,
+// so it goes by the cells, and not by the nights.
+pub fn Grid.marks_any(self, from: DayNumber, to: DayNumber) -> Bool {
+  claim result == any day in from..=to { @mark_on(day) is not none }
+
+  first = max(from, @first_night)
+  nights = min(to, @last_night) - first + 1
+  if nights <= 0 { return false }
+
+  // The nights take the cells from this one on, and then begin the next cycle.
+  at = (first - @start).floor_mod(@marks.size)
+  cells = @marks[at..].first_items(nights)
+  next_cycle = @marks[..at].first_items(nights - cells.size)
+  prove every index, mark in cells { @mark_on(first + index) == mark }
+  prove every index, mark in next_cycle { @mark_on(first + cells.size + index) == mark }
+  cells.any(mark => mark is not none) or next_cycle.any(mark => mark is not none)
 }
 
 // While a grid is in force, each mark falls on its own night, and again after each whole cycle.

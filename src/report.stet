@@ -1,6 +1,6 @@
 // Writes out a year for people to read.
 import time { Date }
-import ./dates { Year, january_1, sunday, weekday_name }
+import ./dates { Year, december_31, january_1, sunday, weekday_name }
 import ./grids { Grid, Parent }
 import ./layout { format_table, isolated }
 import ./nights { top_grids }
@@ -168,14 +168,9 @@ pub fn Report.is_marked_by(self, at: Size) -> Bool {
   require at < @layers.size
   claim result == @nights.any(night => @layers[at].mark_on(night.date.day_number()) is not none)
 
-  // --through asks this of each grid in each year, and most drawn grids are for another year.
-  grid = @layers[at]
-  new_year = january_1(@year).day_number()
-  for day in max(new_year, grid.first_night)..min(new_year + @nights.size, grid.last_night + 1) {
-    if grid.mark_on(day) is not none { return true }
-  }
-
-  false
+  (first, last) = (january_1(@year).day_number(), december_31(@year).day_number())
+  prove every day in first..=last { @nights[day - first].date.day_number() == day }
+  @layers[at].marks_any(first, last)
 }
 
 fn Report.name_of(self, side: Parent?) -> Text {
