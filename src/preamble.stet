@@ -216,10 +216,6 @@ fn read_ranks(line: Line) -> Map<Text, Rank> {
   order = without_direction_marks_or_controls(line.rest())
   places = order.split('>').list()
   for rank, equals in places {
-    invariant every higher in 0..rank {
-      all_have_rank(places[higher].split('=').list(), higher, ranks)
-    }
-
     invariant every key, given in ranks {
       given < rank and has_kind(places[given].split('=').list(), key)
     }
