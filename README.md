@@ -161,7 +161,7 @@ every December 26 through Sunday after January 1 since 2027 until 2035
 odd  D
 even M
 
-[regular] First, third and fifth weekends
+[weekend] First, third and fifth weekends
 every 1st, 3rd, 5th Friday of each month
 all D D
 ```
