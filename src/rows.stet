@@ -139,7 +139,9 @@ pub fn Heading.cells_of(self, row: Line, preamble: Preamble) -> List<Text> {
 // The cells of an `every` grid's row, which come after its all, odd or even.
 pub fn listed_cells(row: Line) -> List<Str> {
   check_no_dash(row)
-  copy unicode.words(row.text)[1..]
+  var words = unicode.words(row.text)
+  _ = words.remove(0)
+  words
 }
 
 // "24D - - 27D" would look like four nights and mark two.
